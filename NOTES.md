@@ -1,0 +1,15 @@
+# Notes
+
+## Open questions about the spec
+- **Which day does a timecode mean?** A timecode repeats every 24 hours, so at 23:59 a salvo for 00:00:10:00 would look almost a day late, and its fallback would go on air early. Each salvo and each clock reading therefore has a day number as well.
+- **Does a fallback have a window of its own?** The spec gives it none, so it runs however late it is. After a long stall, the fallback of every missed salvo runs, oldest first.
+- **Does a failed take bring on the fallback?** It doesn't, since a salvo fires as itself or as its fallback and never as both.
+- **What if an undo fails?** Nothing can then take that take off air. The other undos still run, and the report names the takes that an operator has to check.
+
+## Rules that must always hold
+1. A timecode that's turned into a frame count and back is the same timecode, at drop-frame rates too.
+2. No salvo fires twice. It fires as itself, as its fallback or not at all.
+3. Nothing goes on air before its timecode, even around midnight.
+4. A salvo that has missed its window never fires as itself, and one that's within its window does.
+5. When a take fails, the takes before it are undone, newest first, and no later take runs.
+6. No salvo goes missing silently. One that's skipped is logged.
