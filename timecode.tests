@@ -1,0 +1,49 @@
+fn count(rate: Rate, hours: Int, minutes: Int, seconds: Int, frames: Int) -> Int {
+  Timecode(rate, hours, minutes, seconds, frames).frame_count()
+}
+
+test count {
+  :fps_29_97_drop, 0, 0, 59, 29   => 1799
+  :fps_29_97_drop, 0, 1, 0, 2     => 1800
+  :fps_29_97_drop, 0, 10, 0, 0    => 17_982
+  :fps_29_97_drop, 1, 0, 0, 0     => 107_892
+  :fps_29_97_drop, 23, 59, 59, 29 => 2_589_407
+  :fps_59_94_drop, 0, 1, 0, 4     => 3600
+  :fps_59_94_drop, 1, 0, 0, 0     => 215_784
+  :fps_29_97, 1, 0, 0, 0          => 108_000
+  :fps_25, 1, 0, 0, 0             => 90_000
+  :fps_23_976, 1, 0, 0, 0         => 86_400
+}
+
+test "a dropped frame number isn't a timecode" {
+  expect Timecode(:fps_29_97_drop, 0, 1, 0, each(0, 1)) fails :dropped_frame
+  expect Timecode(:fps_59_94_drop, 5, 59, 0, each(0..4)) fails :dropped_frame
+}
+
+test "each field has to be in range" {
+  expect Timecode(:fps_25, each(-1, 24), 0, 0, 0) fails :out_of_range
+  expect Timecode(:fps_25, 0, each(-1, 60), 0, 0) fails :out_of_range
+  expect Timecode(:fps_25, 0, 0, each(-1, 60), 0) fails :out_of_range
+  expect Timecode(:fps_25, 0, 0, 0, each(-1, 25)) fails :out_of_range
+}
+
+test "a count outside the day has no timecode" {
+  expect Timecode.from_frame_count(:fps_29_97_drop, each(-1, 2_589_408, Int.max_value())) is none
+}
+
+test "the first eleven minutes agree with counting frame by frame" {
+  (rate, per_second, dropped) =
+    each((Rate.fps_29_97_drop, 30, 2), (:fps_59_94_drop, 60, 4), (:fps_25, 25, 0))
+  var counted = 0
+  for minutes in 0..11 {
+    for seconds in 0..60 {
+      first = if seconds == 0 and minutes is not (0 | 10) { dropped } else { 0 }
+      for frames in first..per_second {
+        timecode = Timecode(rate, 0, minutes, seconds, frames)
+        expect timecode.frame_count() == counted
+        expect Timecode.from_frame_count(rate, counted) == timecode
+        counted += 1
+      }
+    }
+  }
+}
