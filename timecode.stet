@@ -45,11 +45,20 @@ pub type Timecode {
 
 Timecode is Equal
 
-pub type TimecodeError = out_of_range | dropped_frame
+Timecode is Shown {
+  fn text(self) -> Text {
+    separator = if @rate.dropped > 0 { ";" } else { ":" }
+    "{@hours.zero_pad(2)}:{@minutes.zero_pad(2)}:{@seconds.zero_pad(2)}{separator}{@frames.zero_pad(2)}"
+  }
+}
+
+pub type TimecodeError = malformed | not_drop_frame | out_of_range | dropped_frame
 
 TimecodeError is Shown {
   fn text(self) -> Text {
     match self {
+      :malformed => "a timecode is written as HH:MM:SS:FF"
+      :not_drop_frame => "a semicolon marks a drop-frame timecode, but the rate isn't drop-frame"
       :out_of_range => "the timecode's hours, minutes, seconds or frames are out of range"
       :dropped_frame => "drop-frame counting leaves out that frame number"
     }
@@ -65,6 +74,23 @@ pub fn Timecode.new(rate: Rate, hours: Int, minutes: Int, seconds: Int, frames: 
   if not is_in_range { fail :out_of_range }
   if rate.drops(minutes, seconds, frames) { fail :dropped_frame }
   Timecode { rate, hours, minutes, seconds, frames }
+}
+
+// Reads "HH:MM:SS:FF". At a drop-frame rate, any of the colons may be a semicolon.
+pub fn Timecode.parse(rate: Rate, text: Str) -> Timecode fails TimecodeError {
+  [h1, h2, ':' | ';', m1, m2, ':' | ';', s1, s2, ':' | ';', f1, f2] =
+    text.bytes else fail :malformed
+  timecode =
+    Timecode(rate, two_digits(h1, h2), two_digits(m1, m2), two_digits(s1, s2), two_digits(f1, f2))
+
+  // It was written for another clock, which drifts from this one by up to 86 seconds a day.
+  if text.has(';') and rate.dropped == 0 { fail :not_drop_frame }
+  timecode
+}
+
+fn two_digits(tens: u8, ones: u8) -> Int fails TimecodeError {
+  if not (tens.is_digit() and ones.is_digit()) { fail :malformed }
+  Int(tens - '0') * 10 + Int(ones - '0')
 }
 
 // The number of frames since midnight.

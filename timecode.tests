@@ -47,3 +47,28 @@ test "the first eleven minutes agree with counting frame by frame" {
     }
   }
 }
+
+test "a drop-frame timecode is read with either separator, and shown with a semicolon" {
+  timecode = Timecode.parse(:fps_29_97_drop, each("01:02:03;04", "01:02:03:04", "01;02;03;04"))
+  expect timecode == Timecode(:fps_29_97_drop, 1, 2, 3, 4)
+  expect "{timecode}" == "01:02:03;04"
+}
+
+test "any other timecode is written with colons" {
+  expect "{Timecode.parse(:fps_25, "23:59:58:24")}" == "23:59:58:24"
+  expect Timecode.parse(:fps_29_97, "01:02:03;04") fails :not_drop_frame
+}
+
+test "text that isn't a timecode is refused" {
+  text =
+    each("", "1:02:03:04", "01:02:03", "01:02:03:045", "+1:02:03:04", "01-02-03-04", "01:02:03:é")
+  expect Timecode.parse(:fps_25, text) fails :malformed
+  expect Timecode.parse(:fps_25, "24:00:00:00") fails :out_of_range
+  expect Timecode.parse(:fps_29_97_drop, "00:01:00;00") fails :dropped_frame
+}
+
+test "a timecode reads back as it was shown" (rate: Rate, number: u32) {
+  timecode = Timecode.from_frame_count(rate, Int(number) % rate.frames_per_day())
+    else panic("it's in the day")
+  expect Timecode.parse(rate, "{timecode}") == timecode
+}
