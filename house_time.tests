@@ -1,0 +1,34 @@
+fn time(day: i32, text: Str) -> HouseTime {
+  HouseTime { day, timecode: Timecode.parse(:fps_29_97_drop, text) }
+}
+
+test "midnight is one frame after the last frame of the day before" {
+  day: i32 = each(-1, 0, 20_000)
+  next = time(day, "23:59:59;29").frame_count() + 1
+  expect HouseTime.from_frame_count(:fps_29_97_drop, next) == time(day + 1, "00:00:00;00")
+}
+
+test "a time survives being counted" (original: HouseTime) {
+  expect HouseTime.from_frame_count(original.timecode.rate, original.frame_count()) == original
+}
+
+test "a time is shown with its day" { expect "{time(3, "10:00:00;00")}" == "10:00:00;00 on day 3" }
+
+fn nearest_day(last: Str, next: Str) -> i32? { time(5, last).nearest(time(0, next).timecode)?.day }
+
+test nearest_day {
+  "10:00:00;00", "10:00:00;01" => 5
+  "10:00:00;01", "10:00:00;00" => 5
+  "23:59:59;29", "00:00:00;00" => 6
+  "00:00:00;00", "23:59:59;29" => 4
+  "00:00:00;00", "11:59:59;29" => 5
+  "00:00:00;00", "12:00:00;00" => 4
+  "12:00:00;00", "00:00:00;00" => 5
+  "12:00:00;01", "00:00:00;00" => 6
+}
+
+test "there's no nearest time at another rate, or after the last day" {
+  expect time(0, "10:00:00;00").nearest(Timecode(:fps_25, 10, 0, 0, 0)) is none
+  expect time(i32.max_value(), "23:59:59;29").nearest(time(0, "00:00:00;00").timecode) is none
+  expect HouseTime.from_frame_count(:fps_25, Int.max_value()) is none
+}
