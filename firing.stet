@@ -1,0 +1,98 @@
+// Runs a list of takes so that either all of them stay on air, or those that landed are undone.
+
+import tasks
+
+// Why a take or its undo failed, with a reason for the operator.
+pub type Fault =
+  | refused(Text)      // It changed nothing.
+  | unconfirmed(Text)  // Nobody knows what it changed, as when a device doesn't answer.
+
+// One routing change, graphics cue or device command. `run` returns whatever `undo` will need,
+// such as the source that it replaced, since that isn't known until the take happens.
+pub data Take { name: Text, run: later fn() -> Text fails Fault, undo: later fn(Str) fails Fault }
+
+pub data TakeFailure { name: Text, fault: Fault }
+
+pub type Ending =
+  | committed                        // Every take is on air.
+  | rolled_back(cause: TakeFailure)  // A take was refused, and nothing of the salvo is on air.
+  // Something may be left on air, because the cause is unconfirmed or an undo failed.
+  | needs_operator(cause: TakeFailure, failed_undos: List<TakeFailure>)
+
+// A salvo that has started. It holds what each take that has landed returned, in order.
+unique type Firing { replaced: List<Text> } must finish
+
+pub fn fire(takes: [Take]) -> Ending {
+  // The takes run in order, each once, and none runs after one has failed.
+  claim before run_take(_, index) { index == run_take.calls.size and not run_take failed }
+
+  // Nothing is undone until a take has failed. The takes before it then are, newest first.
+  claim before undo_take(_, index, replaced) {
+    run_take failed
+      and index == run_take.calls.size - 2 - undo_take.calls.size
+      and run_take(index: index) returned replaced
+  }
+
+  // A salvo is never left half fired.
+  claim (result is :committed) == (not run_take failed)
+  claim if result is :committed {
+    run_take.calls.size == takes.size and undo_take never called
+  } else {
+    undo_take.calls.size == run_take.calls.size - 1
+  }
+
+  // It's only reported as rolled back if that's sure.
+  claim if result is :rolled_back(_) { run_take failed :refused(_) and not undo_take failed }
+
+  var firing = Firing { replaced: [] }
+  for index in 0..takes.size {
+    replaced = run_take(takes, index) catch fault {
+      return firing.roll_back(takes, TakeFailure { name: takes[index].name, fault })
+    }
+
+    firing.replaced.push(replaced)
+  }
+
+  firing.commit()
+}
+
+fn Firing.commit(take self) -> Ending {
+  Firing { .. } = take self
+  :committed
+}
+
+// An undo that fails doesn't stop the others, so that as little as possible stays on air.
+fn Firing.roll_back(take self, takes: [Take], take cause: TakeFailure) -> Ending {
+  Firing { replaced } = take self
+  var failed_undos = List<TakeFailure>()
+  for index in reverse 0..replaced.size {
+    invariant undo_take.calls.size == replaced.size - index
+
+    undo_take(takes, index, replaced[index]) catch fault {
+      failed_undos.push(TakeFailure { name: takes[index].name, fault })
+    }
+  }
+
+  if cause.fault is :refused(_) and failed_undos.is_empty() {
+    :rolled_back(cause)
+  } else {
+    :needs_operator(cause, failed_undos)
+  }
+}
+
+// These two take an index so that claims can say which take is meant. Each isolates its handler,
+// since a panic would otherwise abandon the salvo midway.
+fn run_take(takes: [Take], index: Int) -> Text fails Fault {
+  tasks.isolated(() => takes[index].run()) catch tasks.StopReport(report) {
+    fail :unconfirmed("{report}")
+  }
+}
+
+// As a cleanup, an undo can still reach its device after the task has been canceled.
+fn undo_take(takes: [Take], index: Int, replaced: Str) fails Fault {
+  as_cleanup(
+    () => tasks.isolated(() => takes[index].undo(replaced))
+  ) catch tasks.StopReport(report) {
+    fail :unconfirmed("{report}")
+  }
+}

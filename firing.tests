@@ -1,0 +1,91 @@
+import runs
+import sim
+
+// Handlers write down what they do. It's a wait, so a canceled task can't.
+port Journal {
+  write(line: Str) within forever -> done
+}
+
+shared type Notebook { lines: List<Text> = [] }
+
+Notebook is Journal {
+  fn write(edit self, line: Str) -> Journal.write {
+    @lines.push(line)
+    :done
+  }
+}
+
+with Journal = Notebook {}
+
+type Behavior = works | refuses | goes_silent | panics | hangs
+
+fn act(behavior: Behavior, line: Str) fails Fault {
+  if Journal.write(line) is not :done { fail :refused("canceled") }
+  match behavior {
+    :works => {}
+    :refuses => fail :refused("locked")
+    :goes_silent => fail :unconfirmed("silent")
+    :panics => panic("a bug in a handler")
+    :hangs => if tasks.sleep(1h) is not :woke { fail :refused("canceled") }
+  }
+}
+
+fn scripted(name: Str, run: Behavior = :works, undo: Behavior = :works) -> Take {
+  Take {
+    name,
+    run: () => {
+      act(run, "run {name}")
+      "old {name}"
+    },
+    undo: replaced => act(undo, "restore {replaced}"),
+  }
+}
+
+test "the takes run in order" {
+  expect runs.keeping(() => fire([scripted("a"), scripted("b"), scripted("c")])) == :committed
+  expect Journal.lines == ["run a", "run b", "run c"]
+}
+
+test "a salvo with no takes commits" { expect runs.keeping(() => fire([])) == :committed }
+
+test "a refused take undoes the earlier ones in reverse, and stops the later ones" {
+  ending =
+    runs.keeping(() => fire([scripted("a"), scripted("b"), scripted("c", :refuses), scripted("d")]))
+  expect ending == :rolled_back(TakeFailure { name: "c", fault: :refused("locked") })
+  expect Journal.lines == ["run a", "run b", "run c", "restore old b", "restore old a"]
+}
+
+test "a refused first take leaves nothing to undo" {
+  expect runs.keeping(() => fire([scripted("a", :refuses), scripted("b")])) is :rolled_back(_)
+  expect Journal.lines == ["run a"]
+}
+
+test "a take that may have landed needs an operator, and the earlier ones are still undone" {
+  sim.allow_panics(1)
+  behavior: Behavior = each(:goes_silent, :panics)
+  ending = runs.keeping(() => fire([scripted("a"), scripted("b", behavior), scripted("c")]))
+  expect ending is :needs_operator(TakeFailure { name: "b", fault: :unconfirmed(_) }, [])
+  expect Journal.lines == ["run a", "run b", "restore old a"]
+}
+
+test "an undo that fails is reported, and doesn't stop the others" {
+  sim.allow_panics(1)
+  behavior: Behavior = each(:refuses, :goes_silent, :panics)
+  ending = runs.keeping(() => fire([
+    scripted("a"),
+    scripted("b", undo: behavior),
+    scripted("c", :refuses),
+  ]))
+  expect ending is :needs_operator(TakeFailure { name: "c", .. }, [TakeFailure { name: "b", .. }])
+  expect Journal.lines == ["run a", "run b", "run c", "restore old b", "restore old a"]
+}
+
+test "a salvo that's interrupted by a deadline is still rolled back" {
+  ending = runs.keeping(() => tasks.limit_waits(1s, () => fire([
+    scripted("a"),
+    scripted("b", :hangs),
+    scripted("c"),
+  ])))
+  expect ending is :rolled_back(TakeFailure { name: "b", .. })
+  expect Journal.lines == ["run a", "run b", "restore old a"]
+}
