@@ -1,7 +1,5 @@
 // A timecode together with its day, so that times on either side of midnight stay in order.
 
-pub module
-
 must not panic
 
 import ./timecode { Rate, Timecode }

@@ -1,7 +1,5 @@
 // SMPTE timecodes, and their conversion to and from frame counts.
 
-pub module
-
 must not panic
 
 // `frames_per_second` is how many frames a timecode's second has. The fractional rates really run
