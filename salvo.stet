@@ -2,6 +2,10 @@
 
 pub module
 
+import runs
+import sorted { SortedMap }
+import tasks
+import ./firing
 import ./house_time
 import ./timecode
 
@@ -9,8 +13,123 @@ pub type Rate = timecode.Rate
 pub type Timecode = timecode.Timecode
 pub type TimecodeError = timecode.TimecodeError
 pub type HouseTime = house_time.HouseTime
+pub type Take = firing.Take
+pub type Fault = firing.Fault
+pub type TakeFailure = firing.TakeFailure
+pub type Ending = firing.Ending
 
 // The automation provides this, from its timecode reader or its time server.
 pub port HouseClock {
   now() within forever -> reading(HouseTime) | no_signal
+}
+
+pub data Salvo {
+  name: Text,
+  at: HouseTime,
+  window: Size,  // How many frames late it may start. With 0, it only fires on its own frame.
+  takes: List<Take>,
+}
+
+// Refers to a salvo in the schedule that returned it. Salvos fire in the order of their ids, which
+// is by time, and then by when they were added.
+pub type SalvoId { frame: Int, number: Size }
+
+SalvoId is Equal, Ordered
+
+pub type Outcome = fired(Ending) | skipped
+
+// What became of a salvo.
+pub data Report { id: SalvoId, name: Text, frames_late: Int, outcome: Outcome }
+
+// Counting frames at one rate against a clock at another would fire salvos at the wrong time.
+pub data WrongRate { expected: Rate, found: Rate }
+
+WrongRate is Shown {
+  fn text(self) -> Text {
+    "the schedule runs at {@expected}, but was given a time at {@found}"
+  }
+}
+
+pub type ClockError = no_signal | interrupted
+
+ClockError is Shown {
+  fn text(self) -> Text {
+    match self {
+      :no_signal => "the house clock has no signal"
+      :interrupted => "the house clock wasn't read, because of a cancel or a timeout"
+    }
+  }
+}
+
+// It's unique because a copy would fire each of the salvos again.
+pub unique type Schedule {
+  pub readonly rate: Rate,
+  waiting: SortedMap<SalvoId, Salvo>,
+  added: Size,
+}
+
+// Runs `work` with an empty schedule, which lasts until it returns. The ports that takes use have
+// to be provided around this call.
+pub fn with_schedule<R: Owned, E>(rate: Rate, work: scope fn(edit Schedule) -> R fails E) -> R
+    fails E {
+  runs.keeping(() => {
+    var schedule = Schedule { rate, waiting: SortedMap.new(), added: 0 }
+    work(edit schedule)
+  })
+}
+
+// Stores a salvo. If its time has already passed, it's simply late.
+pub fn Schedule.add(edit self, take salvo: Salvo) -> SalvoId fails WrongRate {
+  @check_rate(salvo.at)
+  id = SalvoId { frame: salvo.at.frame_count(), number: @added }
+  _ = @waiting.put(id, salvo)
+  @added += 1
+  id
+}
+
+// Whether the salvo is still waiting for its time.
+pub fn Schedule.has(self, id: SalvoId) -> Bool { @waiting.has(id) }
+
+// The time of the earliest salvo that's waiting.
+pub fn Schedule.next_time(self) -> HouseTime? { @waiting.first()?.value.at }
+
+// Reads the house clock and deals with the earliest salvo that's due, or returns none if there
+// isn't one. It stops at one salvo, since takes can stall and the next needs a fresh reading.
+pub fn Schedule.fire_next(edit self) -> Report? fails ClockError | WrongRate
+    uses HouseClock, Log, tasks {
+  now = read_clock()
+  @check_rate(now)
+  if (try @waiting.first()).key.frame > now.frame_count() { return none }
+
+  // The salvo leaves the schedule before any take runs, so nothing can bring it round again.
+  entry = @waiting.pop_first() else panic("the first salvo was just seen")
+  play(entry.key, entry.value, now)
+}
+
+fn Schedule.check_rate(self, time: HouseTime) fails WrongRate {
+  if time.timecode.rate != @rate {
+    fail WrongRate { expected: @rate, found: time.timecode.rate }
+  }
+}
+
+fn read_clock() -> HouseTime fails ClockError {
+  match HouseClock.now() {
+    :reading(time) => time
+    :no_signal | :malformed => fail :no_signal
+    :timed_out | :canceled => fail :interrupted
+  }
+}
+
+fn play(id: SalvoId, salvo: Salvo, now: HouseTime) -> Report {
+  frames_late = now.frame_count() - salvo.at.frame_count()
+  outcome: Outcome = if frames_late <= salvo.window {
+    :fired(firing.fire(salvo.takes))
+  } else {
+    Log.line(
+      "skipped salvo {salvo.name}: it was due at {salvo.at}, and is {frames_late} frames late"
+    )
+    :skipped
+  }
+
+  Report { id, name: salvo.name, frames_late, outcome }
 }

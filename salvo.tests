@@ -1,6 +1,12 @@
-import tasks
+import system { FakeLog }
 
-with salvo
+shared port Air = AsRun { put }
+
+type AsRun { cues: List<Text> = [] }
+
+fn AsRun.put(edit self, cue: Str) { @cues.push(cue) }
+
+with salvo, Air = AsRun {}, Log = FakeLog.new()
 
 fn time(text: Str, day: i32 = 0, rate: Rate = :fps_29_97_drop) -> HouseTime {
   HouseTime { day, timecode: Timecode.parse(rate, text) }
@@ -23,4 +29,115 @@ test "the fake clock runs at its rate's real speed, and on through midnight" {
   HouseClock.set(time("23:30:00:00", 0, rate))
   _ = tasks.sleep(1h)
   expect HouseClock.now() == :reading(time(an_hour_later, 1, rate))
+}
+
+fn cue(name: Str, lasts: Duration = 0s) -> Take {
+  Take {
+    name,
+    run: () => {
+      Air.put(name)
+      if lasts > 0s { _ = tasks.sleep(lasts) }
+      ""
+    },
+    undo: _ => Air.put("undo {name}"),
+  }
+}
+
+fn simple(name: Str, at: HouseTime, window: Size = 5) -> Salvo {
+  Salvo { name, at, window, takes: [cue(name)] }
+}
+
+fn outcomes_at(edit schedule: Schedule, now: HouseTime) -> List<Outcome> {
+  HouseClock.set(now)
+  var outcomes = List<Outcome>()
+  while schedule.fire_next() is some(report) { outcomes.push(report.outcome) }
+  outcomes
+}
+
+test "a salvo fires on its frame, and neither before it nor again" {
+  with_schedule(:fps_29_97_drop, (edit schedule) => {
+    id = schedule.add(simple("news", time("10:01:00;02"), 0))
+    expect outcomes_at(edit schedule, time("10:00:59;29")).is_empty()
+    expect schedule.has(id) and schedule.next_time() == time("10:01:00;02")
+
+    HouseClock.set(time("10:01:00;02"))
+    expect schedule.fire_next()
+      == Report { id, name: "news", frames_late: 0, outcome: :fired(:committed) }
+    expect not schedule.has(id) and schedule.next_time() is none
+
+    // The clock jumps back, and passes the salvo's time again.
+    expect outcomes_at(edit schedule, time("10:00:59;29")).is_empty()
+    expect outcomes_at(edit schedule, time("10:01:00;02")).is_empty()
+  })
+
+  expect Air.cues == ["news"] and Log.lines.is_empty()
+}
+
+test "the window counts real frames, and includes its last" {
+  with_schedule(:fps_29_97_drop, (edit schedule) => {
+    _ = schedule.add(simple("just in time", time("10:00:59;29"), 2))
+    _ = schedule.add(simple("too late", time("10:00:59;28"), 2))
+    expect outcomes_at(edit schedule, time("10:01:00;03")) == [:skipped, :fired(:committed)]
+  })
+
+  expect Air.cues == ["just in time"]
+  expect Log.lines
+    == [`skipped salvo "too late": it was due at "10:00:59;28 on day 0", and is 3 frames late`]
+}
+
+test "salvos fire by time, and those that tie in the order that they were added" {
+  with_schedule(:fps_29_97_drop, (edit schedule) => {
+    for (name, at) in [("b", "10:00:00;01"), ("z", "10:00:00;00"), ("a", "10:00:00;01")] {
+      _ = schedule.add(simple(name, time(at)))
+    }
+
+    expect outcomes_at(edit schedule, time("10:00:00;01")).size == 3
+  })
+
+  expect Air.cues == ["z", "b", "a"]
+}
+
+test "tomorrow's salvo waits for midnight, and a window reaches across it" {
+  with_schedule(:fps_29_97_drop, (edit schedule) => {
+    _ = schedule.add(simple("tomorrow", time("00:00:00;01", 1)))
+    _ = schedule.add(simple("tonight", time("23:59:59;29")))
+    expect outcomes_at(edit schedule, time("23:59:59;28")).is_empty()
+    expect outcomes_at(edit schedule, time("00:00:00;01", 1)).size == 2
+  })
+
+  expect Air.cues == ["tonight", "tomorrow"]
+}
+
+test "a take that stalls makes the next salvo late" {
+  with_schedule(:fps_29_97_drop, (edit schedule) => {
+    at = time("10:00:00;00")
+    _ = schedule.add(Salvo { name: "slow", at, window: 5, takes: [cue("a", 1s), cue("b")] })
+    _ = schedule.add(simple("next", at))
+    expect outcomes_at(edit schedule, at) == [:fired(:committed), :skipped]
+  })
+
+  expect Air.cues == ["a", "b"]
+}
+
+test "a salvo at another rate is refused" {
+  with_schedule(:fps_25, (edit schedule) => {
+    expect schedule.add(simple("a", time("10:00:00;00"))) fails WrongRate {
+      expected: :fps_25,
+      found: :fps_29_97_drop,
+    }
+
+    expect schedule.next_time() is none
+  })
+}
+
+test "without a good reading of the clock, salvos go on waiting" {
+  with_schedule(:fps_29_97_drop, (edit schedule) => {
+    _ = schedule.add(simple("a", time("10:00:00;00")))
+    expect schedule.fire_next() fails ClockError.no_signal
+    HouseClock.set(time("11:00:00:00", 0, :fps_30))
+    expect schedule.fire_next() fails WrongRate { found: :fps_30, .. }
+    HouseClock.now.answer_next(each(:canceled, :timed_out))
+    expect schedule.fire_next() fails ClockError.interrupted
+    expect outcomes_at(edit schedule, time("10:00:00;00")) == [:fired(:committed)]
+  })
 }
