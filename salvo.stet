@@ -28,7 +28,11 @@ pub data Salvo {
   at: HouseTime,
   window: Size,  // How many frames late it may start. With 0, it only fires on its own frame.
   takes: List<Take>,
+  fallback: Fallback? = none,
 }
+
+// The salvo that fires in place of one that has missed its window, however late that is.
+pub data Fallback { name: Text, takes: List<Take> }
 
 // Refers to a salvo in the schedule that returned it. Salvos fire in the order of their ids, which
 // is by time, and then by when they were added.
@@ -36,7 +40,7 @@ pub type SalvoId { frame: Int, number: Size }
 
 SalvoId is Equal, Ordered
 
-pub type Outcome = fired(Ending) | skipped
+pub type Outcome = fired(Ending) | fell_back(fallback: Text, ending: Ending) | skipped
 
 // What became of a salvo.
 pub data Report { id: SalvoId, name: Text, frames_late: Int, outcome: Outcome }
@@ -124,6 +128,8 @@ fn play(id: SalvoId, salvo: Salvo, now: HouseTime) -> Report {
   frames_late = now.frame_count() - salvo.at.frame_count()
   outcome: Outcome = if frames_late <= salvo.window {
     :fired(firing.fire(salvo.takes))
+  } else if salvo.fallback is some(fallback) {
+    :fell_back(fallback.name, firing.fire(fallback.takes))
   } else {
     Log.line(
       "skipped salvo {salvo.name}: it was due at {salvo.at}, and is {frames_late} frames late"

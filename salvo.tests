@@ -141,3 +141,51 @@ test "without a good reading of the clock, salvos go on waiting" {
     expect outcomes_at(edit schedule, time("10:00:00;00")) == [:fired(:committed)]
   })
 }
+
+fn refusal() -> Take {
+  Take {
+    name: "locked",
+    run: () => fail Fault.refused("it's locked"),
+    undo: _ => Air.put("undo locked"),
+  }
+}
+
+fn with_slate(take takes: List<Take>, take slate: List<Take>) -> Salvo {
+  Salvo {
+    name: "remote",
+    at: time("10:00:00;00"),
+    window: 5,
+    takes,
+    fallback: Fallback { name: "slate", takes: slate },
+  }
+}
+
+test "past its window, only a salvo's fallback fires" {
+  now = each(time("10:00:00;06"), time("09:00:00;00", 400))
+  with_schedule(:fps_29_97_drop, (edit schedule) => {
+    _ = schedule.add(with_slate([cue("remote")], [cue("slate")]))
+    expect outcomes_at(edit schedule, now) == [:fell_back("slate", :committed)]
+    expect outcomes_at(edit schedule, time("10:00:00;00")).is_empty()
+  })
+
+  expect Air.cues == ["slate"] and Log.lines.is_empty()
+}
+
+test "a salvo that's rolled back isn't tried again, and its fallback doesn't fire" {
+  with_schedule(:fps_29_97_drop, (edit schedule) => {
+    _ = schedule.add(with_slate([cue("remote"), refusal()], [cue("slate")]))
+    expect outcomes_at(edit schedule, time("10:00:00;05")) is [:fired(:rolled_back(_))]
+    expect outcomes_at(edit schedule, time("10:00:00;06")).is_empty()
+  })
+
+  expect Air.cues == ["remote", "undo remote"]
+}
+
+test "a fallback is rolled back like any other salvo" {
+  with_schedule(:fps_29_97_drop, (edit schedule) => {
+    _ = schedule.add(with_slate([cue("remote")], [cue("slate"), refusal(), cue("music")]))
+    expect outcomes_at(edit schedule, time("10:00:01;00")) is [:fell_back("slate", :rolled_back(_))]
+  })
+
+  expect Air.cues == ["slate", "undo slate"]
+}
