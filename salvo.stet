@@ -91,6 +91,9 @@ pub fn Schedule.add(edit self, take salvo: Salvo) -> SalvoId fails WrongRate {
   id
 }
 
+// Withdraws a salvo along with its fallback. Returns false if it wasn't waiting.
+pub fn Schedule.cancel(edit self, id: SalvoId) -> Bool { @waiting.remove(id) is not none }
+
 // Whether the salvo is still waiting for its time.
 pub fn Schedule.has(self, id: SalvoId) -> Bool { @waiting.has(id) }
 

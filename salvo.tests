@@ -189,3 +189,16 @@ test "a fallback is rolled back like any other salvo" {
 
   expect Air.cues == ["slate", "undo slate"]
 }
+
+test "a canceled salvo never fires, and its id doesn't reach one that replaces it" {
+  with_schedule(:fps_29_97_drop, (edit schedule) => {
+    withdrawn = schedule.add(with_slate([cue("remote")], [cue("slate")]))
+    expect schedule.cancel(withdrawn)
+    replacement = schedule.add(simple("studio", time("10:00:00;00")))
+    expect not schedule.cancel(withdrawn)
+    expect outcomes_at(edit schedule, time("10:00:00;00")) == [:fired(:committed)]
+    expect not schedule.cancel(replacement)
+  })
+
+  expect Air.cues == ["studio"]
+}
