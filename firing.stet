@@ -63,6 +63,8 @@ fn Firing.commit(take self) -> Ending {
 
 // An undo that fails doesn't stop the others, so that as little as possible stays on air.
 fn Firing.roll_back(take self, takes: [Take], take cause: TakeFailure) -> Ending {
+  require @replaced.size <= takes.size
+
   Firing { replaced } = take self
   var failed_undos = List<TakeFailure>()
   for index in reverse 0..replaced.size {
@@ -83,6 +85,8 @@ fn Firing.roll_back(take self, takes: [Take], take cause: TakeFailure) -> Ending
 // These two take an index so that claims can say which take is meant. Each isolates its handler,
 // since a panic would otherwise abandon the salvo midway.
 fn run_take(takes: [Take], index: Int) -> Text fails Fault {
+  require 0 <= index < takes.size
+
   tasks.isolated(() => takes[index].run()) catch tasks.StopReport(report) {
     fail :unconfirmed("{report}")
   }
@@ -90,6 +94,8 @@ fn run_take(takes: [Take], index: Int) -> Text fails Fault {
 
 // As a cleanup, an undo can still reach its device after the task has been canceled.
 fn undo_take(takes: [Take], index: Int, replaced: Str) fails Fault {
+  require 0 <= index < takes.size
+
   as_cleanup(
     () => tasks.isolated(() => takes[index].undo(replaced))
   ) catch tasks.StopReport(report) {

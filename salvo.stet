@@ -2,6 +2,8 @@
 
 pub module
 
+must only panic explicitly
+
 import runs
 import sorted { SortedMap }
 import tasks
@@ -71,6 +73,29 @@ pub unique type Schedule {
   waiting: SortedMap<SalvoId, Salvo>,
   added: Size,
 }
+  claim @waiting.is_valid()
+  claim every entry in @waiting.entries() {
+    entry.value.at.timecode.rate == @rate
+      and entry.key.frame == entry.value.at.frame_count()
+      and entry.key.number < @added
+  }
+
+  // A salvo that has left the schedule never comes back.
+  claim every pub method {
+    every id: SalvoId {
+      if (old self).is_over(id) { @is_over(id) }
+    }
+  }
+
+// Whether the salvo has been fired, skipped or canceled.
+spec fn Schedule.is_over(self, id: SalvoId) -> Bool { id.number < @added and not @has(id) }
+
+// Whether the same salvos are waiting in both, leaving aside the one with this id.
+spec fn others_still_wait(before: Schedule, after: Schedule, id: SalvoId) -> Bool {
+  every other: SalvoId {
+    other == id or identical(after.waiting.get(other), before.waiting.get(other))
+  }
+}
 
 // Runs `work` with an empty schedule, which lasts until it returns. The ports that takes use have
 // to be provided around this call.
@@ -84,6 +109,16 @@ pub fn with_schedule<R: Owned, E>(rate: Rate, work: scope fn(edit Schedule) -> R
 
 // Stores a salvo. If its time has already passed, it's simply late.
 pub fn Schedule.add(edit self, take salvo: Salvo) -> SalvoId fails WrongRate {
+  claim fails == (old salvo.at.timecode.rate != @rate)
+  claim if succeeds {
+    not (old self).has(result)
+      and not (old self).is_over(result)
+      and identical(@waiting.get(result), some(old salvo))
+      and others_still_wait(old self, self, result)
+  } else {
+    identical(self, old self)
+  }
+
   @check_rate(salvo.at)
   id = SalvoId { frame: salvo.at.frame_count(), number: @added }
   _ = @waiting.put(id, salvo)
@@ -92,7 +127,11 @@ pub fn Schedule.add(edit self, take salvo: Salvo) -> SalvoId fails WrongRate {
 }
 
 // Withdraws a salvo along with its fallback. Returns false if it wasn't waiting.
-pub fn Schedule.cancel(edit self, id: SalvoId) -> Bool { @waiting.remove(id) is not none }
+pub fn Schedule.cancel(edit self, id: SalvoId) -> Bool {
+  claim result == (old self).has(id) and not @has(id) and others_still_wait(old self, self, id)
+
+  @waiting.remove(id) is not none
+}
 
 // Whether the salvo is still waiting for its time.
 pub fn Schedule.has(self, id: SalvoId) -> Bool { @waiting.has(id) }
@@ -104,6 +143,33 @@ pub fn Schedule.next_time(self) -> HouseTime? { @waiting.first()?.value.at }
 // isn't one. It stops at one salvo, since takes can stall and the next needs a fresh reading.
 pub fn Schedule.fire_next(edit self) -> Report? fails ClockError | WrongRate
     uses HouseClock, Log, tasks {
+  // Takes only run for one salvo that was waiting, by the clock's latest reading.
+  claim never uses firing.fire except [play]
+  claim play.calls.size <= 1
+  claim before play(id, _, now) {
+    (old self).has(id) and last HouseClock.now returned :reading(now)
+  }
+
+  // That salvo is then over, and no other is lost.
+  claim if succeeds and result is some(report) {
+    play(report.id) returned report
+      and @is_over(report.id)
+      and others_still_wait(old self, self, report.id)
+  } else {
+    play never called and identical(self, old self)
+  }
+
+  // No salvo that's due is passed over.
+  claim every HouseClock.now() returned answer {
+    if answer is :reading(now) and now.timecode.rate == @rate {
+      succeeds and every entry in (old self).waiting.entries() {
+        if entry.value.at.frame_count() <= now.frame_count() {
+          result is some(report) and report.id <= entry.key
+        }
+      }
+    }
+  }
+
   now = read_clock()
   @check_rate(now)
   if (try @waiting.first()).key.frame > now.frame_count() { return none }
@@ -128,6 +194,22 @@ fn read_clock() -> HouseTime fails ClockError {
 }
 
 fn play(id: SalvoId, salvo: Salvo, now: HouseTime) -> Report {
+  // Nothing goes on air before its timecode.
+  proved require now.timecode.rate == salvo.at.timecode.rate
+    and not house_time.is_earlier(now, salvo.at)
+
+  claim result.id == id and result.frames_late == now.frame_count() - salvo.at.frame_count()
+  claim (result.outcome is :fired(_)) == (result.frames_late <= salvo.window)
+  claim (result.outcome is :skipped)
+    == (result.frames_late > salvo.window and salvo.fallback is none)
+
+  // It fires as itself, as its fallback or not at all, and the report says how that ended.
+  claim firing.fire.calls.size <= 1
+  claim match result.outcome {
+    :fired(ending) | :fell_back(_, ending) => firing.fire returned ending
+    :skipped => firing.fire never called and Log.line called
+  }
+
   frames_late = now.frame_count() - salvo.at.frame_count()
   outcome: Outcome = if frames_late <= salvo.window {
     :fired(firing.fire(salvo.takes))
