@@ -1,0 +1,49 @@
+// Ready-made takes for anything that has a state to read and set, such as a router's destination,
+// a graphics layer or a keyer.
+
+pub module
+
+must only panic explicitly
+
+import ./salvo { Fault, Take }
+
+// The automation provides this. It chooses the names of controls and states, and how long to wait
+// for each device.
+pub port Devices {
+  read(control: Str) within forever -> state(Text) | no_answer
+  set(control: Str, state: Str) within forever -> done | refused(Text) | no_answer
+}
+
+// A take that sets a control. Its undo restores the state that the control had as the take ran.
+pub fn change(control: Str, state: Str) -> Take uses Devices {
+  Take {
+    name: "{control} to {state}",
+    run: () => exchange(control, state),
+    undo: replaced => set(control, replaced),
+  }
+}
+
+// Sets a control, and returns the state that it replaced.
+fn exchange(control: Str, state: Str) -> Text fails Fault {
+  // A change that couldn't be undone is never made.
+  claim before Devices.set(changed, _) { Devices.read(changed) returned :state(_) }
+
+  :state(replaced) = Devices.read(control) else fail :refused("its state couldn't be read")
+  set(control, state) catch fault {
+    // The command may have landed, and a rollback only undoes takes that succeeded. It may also
+    // land after this one, so the take stays unconfirmed however this ends.
+    if fault is :unconfirmed(_) { _ = as_cleanup(() => Devices.set(control, replaced)) }
+    fail fault
+  }
+
+  replaced
+}
+
+fn set(control: Str, state: Str) fails Fault {
+  match Devices.set(control, state) {
+    :done => {}
+    :refused(reason) => fail :refused(reason)
+    :no_answer | :timed_out | :canceled | :malformed =>
+      fail :unconfirmed("the device didn't answer")
+  }
+}
