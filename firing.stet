@@ -7,17 +7,43 @@ pub type Fault =
   | refused(Text)      // It changed nothing.
   | unconfirmed(Text)  // Nobody knows what it changed, as when a device doesn't answer.
 
+Fault is Shown {
+  fn text(self) -> Text {
+    match self {
+      :refused(reason) => "refused ({reason})"
+      :unconfirmed(reason) => "unconfirmed ({reason})"
+    }
+  }
+}
+
 // One routing change, graphics cue or device command. `run` returns whatever `undo` will need,
 // such as the source that it replaced, since that isn't known until the take happens.
 pub data Take { name: Text, run: later fn() -> Text fails Fault, undo: later fn(Str) fails Fault }
 
 pub data TakeFailure { name: Text, fault: Fault }
 
+TakeFailure is Shown {
+  fn text(self) -> Text { "{@name} was {@fault}" }
+}
+
 pub type Ending =
   | committed                        // Every take is on air.
   | rolled_back(cause: TakeFailure)  // A take was refused, and nothing of the salvo is on air.
   // Something may be left on air, because the cause is unconfirmed or an undo failed.
   | needs_operator(cause: TakeFailure, failed_undos: List<TakeFailure>)
+
+Ending is Shown {
+  fn text(self) -> Text {
+    match self {
+      :committed => "on air"
+      :rolled_back(cause) => "rolled back, as {cause}"
+      :needs_operator(cause, failed_undos) => {
+        "needs an operator, as {cause}"
+          + failed_undos.map(undo => ", and the undo of {undo}").join("")
+      }
+    }
+  }
+}
 
 // A salvo that has started. It holds what each take that has landed returned, in order.
 unique type Firing { replaced: List<Text> } must finish

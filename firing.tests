@@ -89,3 +89,9 @@ test "a salvo that's interrupted by a deadline is still rolled back" {
   expect ending is :rolled_back(TakeFailure { name: "b", .. })
   expect Journal.lines == ["run a", "run b", "restore old a"]
 }
+
+test "an ending tells the operator which takes to check" {
+  ending = runs.keeping(() => fire([scripted("a", undo: :refuses), scripted("b", :goes_silent)]))
+  expect "{ending}"
+    == "needs an operator, as b was unconfirmed (silent), and the undo of a was refused (locked)"
+}

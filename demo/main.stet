@@ -1,7 +1,7 @@
 // Plays two seconds of a news bulletin on a pretend studio, where a slow video server makes two
 // salvos miss their windows and a locked keyer makes another roll back.
 
-import salvo { Ending, Fallback, HouseClock, HouseTime, Report, Salvo, Schedule, Timecode }
+import salvo { Fallback, HouseClock, HouseTime, Report, Salvo, Schedule, Timecode }
 import tasks
 import salvo/devices { Devices, change }
 
@@ -56,20 +56,10 @@ fn main() {
 
 fn print(report: Report) {
   Console.print(match report.outcome {
-    :fired(ending) => "{report.name}: {describe(ending)}"
-    :fell_back(fallback, ending) => "{report.name}: late, so {fallback} instead: {describe(ending)}"
+    :fired(ending) => "{report.name}: {ending}"
+    :fell_back(fallback, ending) => "{report.name}: late, so {fallback} instead: {ending}"
     :skipped => "{report.name}: late, so skipped"
   })
-}
-
-fn describe(ending: Ending) -> Text {
-  match ending {
-    :committed => "on air"
-    :rolled_back(cause) => "rolled back, as {cause.name} was refused"
-    :needs_operator(cause, failed_undos) => {
-      "CHECK THE AIR: {([cause].list() + failed_undos).map(failure => failure.name).join(", ")}"
-    }
-  }
 }
 
 // A real clock would read the station's timecode.

@@ -15,6 +15,6 @@ test "the bulletin has a salvo that fires, one that falls back, one that's skipp
     "  graphics -> map",
     "  graphics -> off",
     "  program -> studio",
-    "weather: rolled back, as keyer to on was refused",
+    "weather: rolled back, as keyer to on was refused (it's locked)",
   ]
 }
