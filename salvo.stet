@@ -164,7 +164,7 @@ pub fn Schedule.fire_next(edit self) -> Report? fails ClockError | WrongRate
     if answer is :reading(now) and now.timecode.rate == @rate {
       succeeds and every entry in (old self).waiting.entries() {
         if entry.value.at.frame_count() <= now.frame_count() {
-          result is some(report) and report.id <= entry.key
+          result is some(report) and report.id.frame <= entry.key.frame and report.id <= entry.key
         }
       }
     }
