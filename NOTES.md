@@ -13,3 +13,15 @@
 4. A salvo that has missed its window never fires as itself, and one that's within its window does.
 5. When a take fails, the takes before it are undone, newest first, and no later take runs.
 6. No salvo goes missing silently. One that's skipped is logged.
+
+## Other rules
+- A window is counted in real frames and includes its last one. It limits when a salvo starts, and not how long its takes last.
+- Salvos with the same time fire in the order that they were added, one after the other. The clock is read again for each, so a slow take can make the next salvo late.
+- A salvo that's added after its time is treated as late, and isn't refused.
+- The clock is believed when it jumps. A jump back never brings back a salvo, and a jump forward makes the salvos that it passes late.
+- A schedule has one rate, and refuses a salvo or a clock reading at any other. While the clock has no signal or the wrong rate, `fire_next` fails and every salvo goes on waiting.
+- A drop-frame timecode may be written with colons or semicolons. At any other rate a semicolon is refused.
+- A take that fails isn't undone by the rollback. If `devices.change` gets no answer, it tries to set the old state back, and the salvo needs an operator either way.
+- Undos still run after their task is canceled or passes its deadline, and then have 5 seconds in all.
+- Only skips are logged. Everything else is in the report that `fire_next` returns.
+- A schedule lives in memory. A program that restarts has to remember which salvos it shouldn't add again.
