@@ -143,11 +143,12 @@ pub fn Schedule.next_time(self) -> HouseTime? { @waiting.first()?.value.at }
 // isn't one. It stops at one salvo, since takes can stall and the next needs a fresh reading.
 pub fn Schedule.fire_next(edit self) -> Report? fails ClockError | WrongRate
     uses HouseClock, Log, tasks {
-  // Takes only run for one salvo that was waiting, by the clock's latest reading.
+  // Takes only run for one salvo, exactly as it was stored, and by the clock's latest reading.
   claim never uses firing.fire except [play]
   claim play.calls.size <= 1
-  claim before play(id, _, now) {
-    (old self).has(id) and last HouseClock.now returned :reading(now)
+  claim before play(id, salvo, now) {
+    identical((old self).waiting.get(id), some(salvo))
+      and last HouseClock.now returned :reading(now)
   }
 
   // That salvo is then over, and no other is lost.
@@ -198,15 +199,26 @@ fn play(id: SalvoId, salvo: Salvo, now: HouseTime) -> Report {
   proved require now.timecode.rate == salvo.at.timecode.rate
     and not house_time.is_earlier(now, salvo.at)
 
-  claim result.id == id and result.frames_late == now.frame_count() - salvo.at.frame_count()
+  claim result.id == id and result.name == salvo.name
+  claim result.frames_late == now.frame_count() - salvo.at.frame_count()
   claim (result.outcome is :fired(_)) == (result.frames_late <= salvo.window)
   claim (result.outcome is :skipped)
     == (result.frames_late > salvo.window and salvo.fallback is none)
 
-  // It fires as itself, as its fallback or not at all, and the report says how that ended.
+  // It fires as itself within its window, as its fallback after that, or not at all.
   claim firing.fire.calls.size <= 1
+  claim before firing.fire(takes) {
+    if now.frame_count() <= salvo.at.frame_count() + salvo.window {
+      identical(takes, salvo.takes)
+    } else {
+      salvo.fallback is some(fallback) and identical(takes, fallback.takes)
+    }
+  }
+
+  // The report says what fired, and how that ended.
   claim match result.outcome {
-    :fired(ending) | :fell_back(_, ending) => firing.fire returned ending
+    :fired(ending) => firing.fire returned ending
+    :fell_back(name, ending) => name == salvo.fallback?.name and firing.fire returned ending
     :skipped => firing.fire never called and Log.line called
   }
 

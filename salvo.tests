@@ -85,6 +85,18 @@ test "the window counts real frames, and includes its last" {
     == [`skipped salvo "too late": it was due at "10:00:59;28 on day 0", and is 3 frames late`]
 }
 
+test "a window of any length is kept to the frame" {
+  window: Size = each(0, 101, 108_000, 3_000_000, 1 << 40)
+  at = time("10:00:00;00", i32.min_value())
+  (frames_late, expected) = each((window, Outcome.fired(:committed)), (window + 1, Outcome.skipped))
+  now = HouseTime.from_frame_count(:fps_29_97_drop, at.frame_count() + frames_late)
+    else panic("its day fits in an i32")
+  with_schedule(:fps_29_97_drop, (edit schedule) => {
+    _ = schedule.add(simple("a", at, window))
+    expect outcomes_at(edit schedule, now) == [expected]
+  })
+}
+
 test "salvos fire by time, and those that tie in the order that they were added" {
   with_schedule(:fps_29_97_drop, (edit schedule) => {
     for (name, at) in [("b", "10:00:00;01"), ("z", "10:00:00;00"), ("a", "10:00:00;01")] {
