@@ -119,6 +119,13 @@ pub fn Schedule.add(edit self, take salvo: Salvo) -> SalvoId fails WrongRate {
     identical(self, old self)
   }
 
+  // It takes its turn after the salvos that are earlier or at the same time, and before the rest.
+  claim if succeeds {
+    every entry in (old self).waiting.entries() {
+      (result < entry.key) == house_time.is_earlier(old salvo.at, entry.value.at)
+    }
+  }
+
   @check_rate(salvo.at)
   id = SalvoId { frame: salvo.at.frame_count(), number: @added }
   _ = @waiting.put(id, salvo)
@@ -137,7 +144,18 @@ pub fn Schedule.cancel(edit self, id: SalvoId) -> Bool {
 pub fn Schedule.has(self, id: SalvoId) -> Bool { @waiting.has(id) }
 
 // The time of the earliest salvo that's waiting.
-pub fn Schedule.next_time(self) -> HouseTime? { @waiting.first()?.value.at }
+pub fn Schedule.next_time(self) -> HouseTime? {
+  // Automation that sleeps until then misses no salvo, and wakes for one that's really there.
+  claim every entry in @waiting.entries() {
+    result is some(time) and not house_time.is_earlier(entry.value.at, time)
+  }
+
+  claim if result is some(time) {
+    any entry in @waiting.entries() { entry.value.at == time }
+  }
+
+  @waiting.first()?.value.at
+}
 
 // Reads the house clock and deals with the earliest salvo that's due, or returns none if there
 // isn't one. It stops at one salvo, since takes can stall and the next needs a fresh reading.

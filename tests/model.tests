@@ -34,6 +34,8 @@ fn Model.fire_next(edit self, now: Slot) -> (Int, Text)? {
   none
 }
 
+fn Model.next_slot(self) -> Slot? { @plans.filter_map(plan => plan?.slot).min() }
+
 // Returns whether the takes stay on air.
 fn Model.fire(edit self, controls: [Control], state: Str) -> Bool {
   var history = List<(Text, Map<Text, Text>)>()
@@ -123,6 +125,7 @@ test "a schedule agrees with a plain list, however the clock jumps" (steps: List
 
       expect Devices.changes == model.changes and Devices.states == model.air
       expect ids.map(id => schedule.has(id)) == model.plans.map(plan => plan is not none)
+      expect schedule.next_time() == model.next_slot().map(slot => time(slot))
     }
   })
 }
