@@ -18,6 +18,30 @@ pub table Rate   | frames_per_second: Int | dropped: Int | is_fractional: Bool {
   fps_60         | 60                     | 0            | false
 }
 
+// The speed that each rate is named for, as so many frames in so many real seconds. Claims use this
+// to judge the table above, so it mustn't be worked out from it.
+spec fn real_speed(rate: Rate) -> (Int, Int) {
+  match rate {
+    :fps_23_976 => (24_000, 1001)
+    :fps_24 => (24, 1)
+    :fps_25 => (25, 1)
+    :fps_29_97 | :fps_29_97_drop => (30_000, 1001)
+    :fps_30 => (30, 1)
+    :fps_50 => (50, 1)
+    :fps_59_94 | :fps_59_94_drop => (60_000, 1001)
+    :fps_60 => (60, 1)
+  }
+}
+
+pub proof fn each_rate_runs_at_its_named_speed(rate: Rate) {
+  claim real_speed(rate)
+    == if rate.is_fractional {
+      (1000 * rate.frames_per_second, 1001)
+    } else {
+      (rate.frames_per_second, 1)
+    }
+}
+
 pub fn Rate.frames_per_day(self) -> Int { 24 * 6 * @frames_per_ten_minutes() }
 
 fn Rate.frames_per_ten_minutes(self) -> Int { 10 * 60 * @frames_per_second - 9 * @dropped }
@@ -63,8 +87,27 @@ TimecodeError is Shown {
   }
 }
 
+// Whether SMPTE's standard has this label. Like `real_speed`, it doesn't read the table of rates.
+spec fn is_label(rate: Rate, hours: Int, minutes: Int, seconds: Int, frames: Int) -> Bool {
+  (real_frames, real_seconds) = real_speed(rate)
+  starts_short_minute = seconds == 0 and minutes is not (0 | 10 | 20 | 30 | 40 | 50)
+  is_dropped = starts_short_minute
+    and (rate, frames) is (:fps_29_97_drop, 0 | 1) | (:fps_59_94_drop, 0 | 1 | 2 | 3)
+  hours is 0..=23
+    and minutes is 0..=59
+    and seconds is 0..=59
+    and 0 <= frames * real_seconds < real_frames
+    and not is_dropped
+}
+
 pub fn Timecode.new(rate: Rate, hours: Int, minutes: Int, seconds: Int, frames: Int) -> Timecode
     fails TimecodeError {
+  claim succeeds == is_label(rate, hours, minutes, seconds, frames)
+  claim if succeeds {
+    (result.rate, result.hours, result.minutes, result.seconds, result.frames)
+      == (rate, hours, minutes, seconds, frames)
+  }
+
   is_in_range = 0 <= hours < 24
     and 0 <= minutes < 60
     and 0 <= seconds < 60
@@ -132,4 +175,18 @@ pub proof fn frame_counts_follow_the_clock(a: Timecode, b: Timecode) {
 
   claim (a.frame_count() < b.frame_count())
     == ((a.hours, a.minutes, a.seconds, a.frames) < (b.hours, b.minutes, b.seconds, b.frames))
+}
+
+// Drop-frame is there to keep timecode in step with the clock on the wall, as whole rates are by
+// themselves. Counting from midnight, a frame is due within 150 ms of the time that its label
+// shows.
+pub proof fn timecodes_keep_up_with_real_time(timecode: Timecode) {
+  require timecode.rate is not (:fps_23_976 | :fps_29_97 | :fps_59_94)
+
+  spec speed = real_speed(timecode.rate)
+  spec due_ms = 1000 * timecode.frame_count() * speed.1 / speed.0
+  spec shown_ms = 1000 * (3600 * timecode.hours + 60 * timecode.minutes + timecode.seconds)
+    + 1000 * timecode.frames / timecode.rate.frames_per_second
+
+  claim -150 <= due_ms - shown_ms <= 150
 }

@@ -15,6 +15,31 @@ test count {
   :fps_23_976, 1, 0, 0, 0         => 86_400
 }
 
+// This reads the speed out of the name, so it also covers a rate that's added later.
+test "each rate is what its name says" {
+  rate = each(Rate.all)
+  named_speed = rate.name.trim_prefix("fps_").trim_suffix("_drop").replace("_", ".").to_float()
+    else panic("a rate's name has its speed")
+  speed = F64(rate.frames_per_second) / if rate.is_fractional { 1.001 } else { 1.0 }
+  expect (speed - named_speed).abs() < 0.001
+  expect (rate.dropped > 0) == rate.name.ends_with("_drop")
+}
+
+fn frames_per_day(rate: Rate) -> Int { rate.frames_per_day() }
+
+test frames_per_day {
+  :fps_23_976     => 2_073_600
+  :fps_24         => 2_073_600
+  :fps_25         => 2_160_000
+  :fps_29_97      => 2_592_000
+  :fps_29_97_drop => 2_589_408
+  :fps_30         => 2_592_000
+  :fps_50         => 4_320_000
+  :fps_59_94      => 5_184_000
+  :fps_59_94_drop => 5_178_816
+  :fps_60         => 5_184_000
+}
+
 test "a dropped frame number isn't a timecode" {
   expect Timecode(:fps_29_97_drop, 0, 1, 0, each(0, 1)) fails :dropped_frame
   expect Timecode(:fps_59_94_drop, 5, 59, 0, each(0..4)) fails :dropped_frame
