@@ -19,6 +19,8 @@ pub fn HouseTime.frame_count(self) -> Int {
 // Returns none if the day's number wouldn't fit in an i32.
 pub fn HouseTime.from_frame_count(rate: Rate, count: Int) -> HouseTime? {
   claim if result is some(time) { time.timecode.rate == rate and time.frame_count() == count }
+  claim (result is not none)
+    == (i32.min_value() <= count.floor_div(rate.frames_per_day()) <= i32.max_value())
 
   HouseTime {
     day: try i32.of(count.floor_div(rate.frames_per_day())),
@@ -30,9 +32,16 @@ pub fn HouseTime.from_frame_count(rate: Rate, count: Int) -> HouseTime? {
 // are as close. A clock that only gives timecodes can count days by calling this on its last
 // reading. Returns none if the rates differ, or if the day's number wouldn't fit in an i32.
 pub fn HouseTime.nearest(self, timecode: Timecode) -> HouseTime? {
+  spec day = timecode.rate.frames_per_day()
+
   claim if result is some(time) {
-    time.timecode == timecode
-      and 2 * (time.frame_count() - @frame_count()).abs() <= timecode.rate.frames_per_day()
+    time.timecode == timecode and -day <= 2 * (time.frame_count() - @frame_count()) < day
+  }
+
+  claim if timecode.rate != @timecode.rate {
+    result is none
+  } else {
+    result is not none or @day == i32.min_value() or @day == i32.max_value()
   }
 
   if timecode.rate != @timecode.rate { return none }
@@ -52,4 +61,15 @@ pub proof fn frame_counts_follow_the_calendar(a: HouseTime, b: HouseTime) {
   require a.timecode.rate == b.timecode.rate
 
   claim (a.frame_count() < b.frame_count()) == is_earlier(a, b)
+}
+
+// A window that reaches across midnight is neither stretched nor cut short by it.
+pub proof fn midnight_takes_one_frame(last: HouseTime, first: HouseTime) {
+  require last.timecode.rate == first.timecode.rate and first.day == last.day + 1
+  require (last.timecode.hours, last.timecode.minutes, last.timecode.seconds) == (23, 59, 59)
+    and last.timecode.frames == last.timecode.rate.frames_per_second - 1
+  require (first.timecode.hours, first.timecode.minutes, first.timecode.seconds) == (0, 0, 0)
+    and first.timecode.frames == 0
+
+  claim first.frame_count() == last.frame_count() + 1
 }

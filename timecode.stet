@@ -119,6 +119,13 @@ pub fn Timecode.new(rate: Rate, hours: Int, minutes: Int, seconds: Int, frames: 
 
 // Reads "HH:MM:SS:FF". At a drop-frame rate, any of the colons may be a semicolon.
 pub fn Timecode.parse(rate: Rate, text: Str) -> Timecode fails TimecodeError {
+  // It accepts every way of writing a timecode, and never takes text for a time that it doesn't
+  // say.
+  claim if succeeds { result.rate == rate and spells(text.bytes, result) }
+  claim every timecode: Timecode {
+    if timecode.rate == rate and spells(text.bytes, timecode) { succeeds }
+  }
+
   [h1, h2, ':' | ';', m1, m2, ':' | ';', s1, s2, ':' | ';', f1, f2] =
     text.bytes else fail :malformed
   timecode =
@@ -127,6 +134,16 @@ pub fn Timecode.parse(rate: Rate, text: Str) -> Timecode fails TimecodeError {
   // It was written for another clock, which drifts from this one by up to 86 seconds a day.
   if text.has(';') and rate.dropped == 0 { fail :not_drop_frame }
   timecode
+}
+
+spec fn spells(text: [u8], timecode: Timecode) -> Bool {
+  fields = [timecode.hours, timecode.minutes, timecode.seconds, timecode.frames]
+  is_drop_frame = timecode.rate is :fps_29_97_drop | :fps_59_94_drop
+  text.size == 11
+    and every i in 0..4 {
+      text[3 * i] == '0' + fields[i] / 10 and text[3 * i + 1] == '0' + fields[i] % 10
+    }
+    and every i in [2, 5, 8] { text[i] == ':' or (text[i] == ';' and is_drop_frame) }
 }
 
 fn two_digits(tens: u8, ones: u8) -> Int fails TimecodeError {
