@@ -50,11 +50,14 @@ unique type Firing { replaced: List<Text> } must finish
 
 pub fn fire(takes: [Take]) -> Ending {
   // The takes run in order, each once, and none runs after one has failed.
-  claim before run_take(_, index) { index == run_take.calls.size and not run_take failed }
+  claim before run_take(list, index) {
+    identical(list, takes) and index == run_take.calls.size and not run_take failed
+  }
 
   // Nothing is undone until a take has failed. The takes before it then are, newest first.
-  claim before undo_take(_, index, replaced) {
+  claim before undo_take(list, index, replaced) {
     run_take failed
+      and identical(list, takes)
       and index == run_take.calls.size - 2 - undo_take.calls.size
       and run_take(index: index) returned replaced
   }
@@ -67,8 +70,19 @@ pub fn fire(takes: [Take]) -> Ending {
     undo_take.calls.size == run_take.calls.size - 1
   }
 
-  // It's only reported as rolled back if that's sure.
-  claim if result is :rolled_back(_) { run_take failed :refused(_) and not undo_take failed }
+  // It's reported as rolled back exactly when that's sure.
+  claim (result is :rolled_back(_)) == (run_take failed :refused(_) and not undo_take failed)
+
+  // The operator is told which take failed and why, and of every undo that failed.
+  claim every run_take(_, index) failed fault {
+    result is :rolled_back(cause) | :needs_operator(cause, _)
+      and cause == TakeFailure { name: takes[index].name, fault }
+  }
+
+  claim every undo_take(_, index, _) failed fault {
+    result is :needs_operator(_, failed_undos)
+      and failed_undos.has(TakeFailure { name: takes[index].name, fault })
+  }
 
   var firing = Firing { replaced: [] }
   for index in 0..takes.size {
@@ -95,6 +109,9 @@ fn Firing.roll_back(take self, takes: [Take], take cause: TakeFailure) -> Ending
   var failed_undos = List<TakeFailure>()
   for index in reverse 0..replaced.size {
     invariant undo_take.calls.size == replaced.size - index
+    invariant every undo_take(_, undone, _) failed fault {
+      0 <= undone < takes.size and failed_undos.has(TakeFailure { name: takes[undone].name, fault })
+    }
 
     undo_take(takes, index, replaced[index]) catch fault {
       failed_undos.push(TakeFailure { name: takes[index].name, fault })

@@ -55,6 +55,27 @@ test "a refused take undoes the earlier ones in reverse, and stops the later one
   expect Journal.lines == ["run a", "run b", "run c", "restore old b", "restore old a"]
 }
 
+// No claim can see which handler is called, so this tries each position in a long salvo.
+test "every take's own handlers are called, wherever a long salvo fails" {
+  refused = each(0..=40)  // At 40, none is.
+  ending = runs.keeping(
+    () => fire(
+      List.filled_by(
+        40,
+        index => scripted("{index}", if index == refused { :refuses } else { :works }),
+      )
+    )
+  )
+  expect (ending == :committed) == (refused == 40)
+
+  var expected = List.filled_by(min(refused + 1, 40), index => "run {index}")
+  if refused < 40 {
+    for index in reverse 0..refused { expected.push("restore old {index}") }
+  }
+
+  expect Journal.lines == expected
+}
+
 test "a refused first take leaves nothing to undo" {
   expect runs.keeping(() => fire([scripted("a", :refuses), scripted("b")])) is :rolled_back(_)
   expect Journal.lines == ["run a"]
