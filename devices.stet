@@ -28,6 +28,30 @@ fn exchange(control: Str, state: Str) -> Text fails Fault {
   // A change that couldn't be undone is never made.
   claim before Devices.set(changed, _) { Devices.read(changed) returned :state(_) }
 
+  // The control is given its new state, and after that only the one that it had.
+  claim before Devices.set(changed, sent) {
+    changed == control
+      and if Devices.set never called {
+        sent == state
+      } else {
+        last Devices.read returned :state(had) and sent == had
+      }
+  }
+
+  // It only succeeds if the device has confirmed the change, and returns what the undo will need.
+  claim if succeeds {
+    Devices.set.calls.size == 1
+      and Devices.set returned :done
+      and Devices.read returned :state(result)
+  }
+
+  // A refusal means that nothing changed. After any other failure, it has tried to set it back.
+  claim if fails :refused(_) {
+    Devices.set never called or (Devices.set.calls.size == 1 and Devices.set returned :refused(_))
+  }
+
+  claim if fails :unconfirmed(_) { Devices.set.calls.size == 2 }
+
   :state(replaced) = Devices.read(control) else fail :refused("its state couldn't be read")
   set(control, state) catch fault {
     // The command may have landed, and a rollback only undoes takes that succeeded. It may also
@@ -40,6 +64,10 @@ fn exchange(control: Str, state: Str) -> Text fails Fault {
 }
 
 fn set(control: Str, state: Str) fails Fault {
+  // This is also the undo, so a rollback is only reported if the devices have confirmed it.
+  claim Devices.set.calls.size == 1 and Devices.set(control, state) called
+  claim succeeds == (Devices.set returned :done)
+
   match Devices.set(control, state) {
     :done => {}
     :refused(reason) => fail :refused(reason)

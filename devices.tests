@@ -1,5 +1,6 @@
 import runs
 import sim
+import tasks
 import ./firing { Ending, TakeFailure }
 
 with devices
@@ -26,6 +27,23 @@ test "a change that isn't answered is set back, and still needs an operator" {
   Devices.add("logo", "off", :silent)
   expect fire([("program", "remote"), ("logo", "on")]) is :needs_operator(_, [])
   expect Devices.changes == ["program=remote", "logo=on", "logo=off", "program=studio"]
+}
+
+type Interruption = deadline | cancel
+
+fn fire_until(interruption: Interruption, limit: Duration, changes: [(Str, Str)]) -> Ending {
+  match interruption {
+    :deadline => tasks.limit_waits(limit, () => fire(changes))
+    :cancel => tasks.cancel_when(() => fire(changes), () => _ = tasks.sleep(limit))
+  }
+}
+
+test "a change is set back even if a cancel or a deadline is why it wasn't answered" {
+  Devices.add("program", "studio")
+  Devices.add("server", "stopped", :slow(2s))
+  ending = fire_until(each(Interruption.all), 1s, [("program", "remote"), ("server", "playing")])
+  expect ending is :needs_operator(TakeFailure { name: "server to playing", .. }, [])
+  expect Devices.changes == ["program=remote", "server=playing", "server=stopped", "program=studio"]
 }
 
 test "a slow control takes simulated time" {
