@@ -22,6 +22,6 @@
 - A schedule has one rate, and refuses a salvo or a clock reading at any other. While the clock has no signal or the wrong rate, `fire_next` fails and every salvo goes on waiting.
 - A drop-frame timecode may be written with colons or semicolons. At any other rate a semicolon is refused.
 - A take that fails isn't undone by the rollback. If `devices.change` gets no answer, it tries to set the old state back, and the salvo needs an operator either way.
-- Undos still run after their task is canceled or passes its deadline, and then have 5 seconds in all.
+- Undos still run after their task is canceled or passes its deadline, and then have 5 seconds in all. So that a device that hangs can't use them up, each undo but the last is given up on after half of the time that's left, and reported as failed. The same goes for `devices.change` setting an old state back.
 - Only skips are logged. Everything else is in the report that `fire_next` returns.
 - A schedule lives in memory. A program that restarts has to remember which salvos it shouldn't add again.

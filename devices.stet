@@ -5,6 +5,8 @@ pub module
 
 must only panic explicitly
 
+import tasks
+import ./cleanup_time
 import ./salvo { Fault, Take }
 
 // The automation provides this. It chooses the names of controls and states, and how long to wait
@@ -15,7 +17,7 @@ pub port Devices {
 }
 
 // A take that sets a control. Its undo restores the state that the control had as the take ran.
-pub fn change(control: Str, state: Str) -> Take uses Devices {
+pub fn change(control: Str, state: Str) -> Take uses Devices, tasks {
   Take {
     name: "{control} to {state}",
     run: () => exchange(control, state),
@@ -56,7 +58,10 @@ fn exchange(control: Str, state: Str) -> Text fails Fault {
   set(control, state) catch fault {
     // The command may have landed, and a rollback only undoes takes that succeeded. It may also
     // land after this one, so the take stays unconfirmed however this ends.
-    if fault is :unconfirmed(_) { _ = as_cleanup(() => Devices.set(control, replaced)) }
+    if fault is :unconfirmed(_) {
+      _ = cleanup_time.use_half(() => Devices.set(control, replaced))
+    }
+
     fail fault
   }
 

@@ -46,6 +46,14 @@ test "a change is set back even if a cancel or a deadline is why it wasn't answe
   expect Devices.changes == ["program=remote", "server=playing", "server=stopped", "program=studio"]
 }
 
+test "a device that hangs doesn't keep an interrupted salvo's other takes on air" {
+  Devices.add("program", "studio")
+  Devices.add("server", "stopped", :slow(1h))
+  ending = fire_until(each(Interruption.all), 1s, [("program", "remote"), ("server", "playing")])
+  expect ending is :needs_operator(TakeFailure { name: "server to playing", .. }, [])
+  expect Devices.states.get("program") == "studio"
+}
+
 test "a slow control takes simulated time" {
   sim.set_max_delay(0ms)
   Devices.add("server", "stopped", :slow(2s))

@@ -1,6 +1,7 @@
 // Runs a list of takes so that either all of them stay on air, or those that landed are undone.
 
 import tasks
+import ./cleanup_time
 
 // Why a take or its undo failed, with a reason for the operator.
 pub type Fault =
@@ -135,13 +136,20 @@ fn run_take(takes: [Take], index: Int) -> Text fails Fault {
   }
 }
 
-// As a cleanup, an undo can still reach its device after the task has been canceled.
+// As a cleanup, an undo can still reach its device after the task has been canceled. Each but the
+// last has to leave time for the others.
 fn undo_take(takes: [Take], index: Int, replaced: Str) fails Fault {
   require 0 <= index < takes.size
 
-  as_cleanup(
-    () => tasks.isolated(() => takes[index].undo(replaced))
-  ) catch tasks.StopReport(report) {
+  if index == 0 {
+    as_cleanup(() => isolated_undo(takes[index], replaced))
+  } else {
+    cleanup_time.use_half(() => isolated_undo(takes[index], replaced))
+  }
+}
+
+fn isolated_undo(landed: Take, replaced: Str) fails Fault {
+  tasks.isolated(() => landed.undo(replaced)) catch tasks.StopReport(report) {
     fail :unconfirmed("{report}")
   }
 }

@@ -17,12 +17,13 @@ Notebook is Journal {
 
 with Journal = Notebook {}
 
-type Behavior = works | refuses | goes_silent | panics | hangs
+type Behavior = works | dawdles | refuses | goes_silent | panics | hangs
 
 fn act(behavior: Behavior, line: Str) fails Fault {
   if Journal.write(line) is not :done { fail :refused("canceled") }
   match behavior {
     :works => {}
+    :dawdles => if tasks.sleep(4s) is not :woke { fail :refused("canceled") }
     :refuses => fail :refused("locked")
     :goes_silent => fail :unconfirmed("silent")
     :panics => panic("a bug in a handler")
@@ -109,6 +110,36 @@ test "a salvo that's interrupted by a deadline is still rolled back" {
   ])))
   expect ending is :rolled_back(TakeFailure { name: "b", .. })
   expect Journal.lines == ["run a", "run b", "restore old a"]
+}
+
+test "the last undo may use all of the time that's left after a deadline" {
+  ending = runs.keeping(() => tasks.limit_waits(1s, () => fire([
+    scripted("a", undo: :dawdles),
+    scripted("b", :hangs),
+  ])))
+  expect ending is :rolled_back(_)
+}
+
+test "undos that hang leave time for the others, whenever the salvo is interrupted" {
+  // The interruption comes either during the last take, or during the first undo.
+  last: Behavior = each(:hangs, :refuses)
+  ending = runs.keeping(() => {
+    takes: List<Take> = [
+      scripted("a"),
+      scripted("b", undo: :hangs),
+      scripted("c", undo: :hangs),
+      scripted("d", last),
+    ]
+    if each(true, false) {
+      tasks.limit_waits(1s, () => fire(takes))
+    } else {
+      tasks.cancel_when(() => fire(takes), () => _ = tasks.sleep(1s))
+    }
+  })
+
+  expect ending
+    is :needs_operator(_, [TakeFailure { name: "c", .. }, TakeFailure { name: "b", .. }])
+  expect Journal.lines[4..] == ["restore old c", "restore old b", "restore old a"]
 }
 
 test "an ending tells the operator which takes to check" {
