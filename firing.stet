@@ -141,6 +141,12 @@ fn run_take(takes: [Take], index: Int) -> Text fails Fault {
 fn undo_take(takes: [Take], index: Int, replaced: Str) fails Fault {
   require 0 <= index < takes.size
 
+  claim before isolated_undo(landed, given) {
+    identical(landed, takes[index]) and given == replaced
+  }
+
+  claim isolated_undo.calls.size == 1 and fails == (isolated_undo failed)
+
   if index == 0 {
     as_cleanup(() => isolated_undo(takes[index], replaced))
   } else {

@@ -38,7 +38,10 @@ fn scripted(name: Str, run: Behavior = :works, undo: Behavior = :works) -> Take 
       act(run, "run {name}")
       "old {name}"
     },
-    undo: replaced => act(undo, "restore {replaced}"),
+    undo: replaced => {
+      expect replaced == "old {name}"  // Or it has been called in place of another take's undo.
+      act(undo, "restore {replaced}")
+    },
   }
 }
 
