@@ -5,6 +5,8 @@
 - **Does a fallback have a window of its own?** The spec gives it none, so it runs however late it is. After a long stall, the fallback of every missed salvo runs, oldest first.
 - **Does a failed take bring on the fallback?** It doesn't, since a salvo fires as itself or as its fallback and never as both.
 - **What if an undo fails?** Nothing can then take that take off air. The other undos still run, and the report names the takes that an operator has to check.
+- **Which undos get the time after a cancel or a deadline?** A package only has 5 seconds then. Giving each undo half of what's left (see Other rules) lets the working devices be restored when another one hangs, but can give up on an undo that's merely slow. After about ten that hang, only milliseconds are left.
+- **Should salvos that are still waiting when `with_schedule` ends be logged?** They aren't, and are dropped with the schedule, since the program itself ended it. It can see from `next_time` that some are left.
 
 ## Rules that must always hold
 1. A timecode that's turned into a frame count and back is the same timecode, at drop-frame rates too.

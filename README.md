@@ -69,18 +69,29 @@ test "a locked logo takes the live report off air again" with salvo, devices {
 ```
 
 ## What's proved
-- Every valid timecode, at every rate, comes back unchanged from its frame count. Counts keep timecodes in order with no gaps, and keep times in order across midnight.
-- No salvo or fallback fires before the clock's latest reading has reached its day and timecode.
-- A salvo is dealt with at most once, as itself, as its fallback or by skipping it, and never after it's canceled.
-- If the clock gives a reading at the schedule's rate and a salvo is due, the earliest one is dealt with, and the others stay as they were.
-- A salvo is reported as fired exactly when it's within its window. One that's late and has no fallback runs nothing, and a line is logged.
-- Takes run in order, and none runs after one has failed. Each earlier take's undo is then called once, newest first, with what that take returned. `:rolled_back` is only reported if the take was refused and no undo failed.
-- `devices.change` never sets a control whose state it couldn't read.
+**Timecodes**
+- Each rate runs at the speed that it's named for, and has exactly the standard's timecodes. Counted from midnight, drop-frame stays within 150 ms of real time all day.
+- Every valid timecode, at every rate, comes back unchanged from its frame count. Counts keep timecodes in order with no gaps, across midnight too.
+- `Timecode.parse` accepts exactly the text that spells a valid timecode, and returns that timecode.
+- `nearest` picks the closest day. At the same rate it always finds one, unless it starts from the first or last day that an i32 can number.
 
-The proofs suppose that your handlers don't themselves fire salvos. They can't know that your clock is right, or that your undo really undoes its take.
+**The schedule**
+- No salvo or fallback fires before the clock's latest reading has reached its day and timecode.
+- A salvo is dealt with at most once, and never after it's canceled.
+- A salvo is played exactly as it was stored. Within its window its own takes are fired, and after that its fallback's. One that's late and has no fallback runs nothing, and a line is logged. The report says which of these happened.
+- If the clock gives a reading at the schedule's rate and a salvo is due, the earliest one is dealt with, and the others stay as they were. Of those that tie, it's the one that was added first.
+- `next_time` is the time of the earliest salvo that's waiting, and is none only if there isn't one.
+
+**Takes**
+- Takes are started in order, and none after one has failed. Each earlier take's undo is then started once, newest first, with what that take returned.
+- The ending is `:committed` exactly when every take succeeded, and `:rolled_back` exactly when one was refused and no undo failed. It names the take that failed, and every undo that did.
+- The code behind `devices.change` never sets a control whose state it couldn't read, and sends only the new state and then, if that went unanswered, the old one. A take or its undo only succeeds if the device confirmed it, and a take is only refused if nothing was sent or the device refused it.
+
+The proofs suppose that your handlers don't themselves fire salvos. They can't know that your clock is right, that a device tells the truth, or that your undo really undoes its take. The rates are proved against a second description of the standard, in timecode.stet.
 
 ## What's only tested
-- That the right handlers are called: a salvo's own when it's on time, its fallback's when it's late, and each take's own `run` and `undo`. Generated schedules are compared with a plain model.
-- Which timecodes are valid, reading and showing them, and the order of salvos that tie.
-- Rolling back after a panic or a deadline, and what `devices.change` restores when commands or answers are lost.
+- The last step to a handler: that starting a take calls its `run` and starting an undo calls its `undo`, that their results, faults and panics are passed back, and that `devices.change` joins its code to those two correctly. Generated schedules are also compared with a plain model.
+- That undos, and setting back an unanswered change, still reach their devices after a cancel or a deadline, and that a device that hangs leaves time for the others.
+- That the air matches the reports, when several schedules run at once while calls are lost or delayed.
+- Showing timecodes and endings as text, which error a bad timecode gets, and what a skip's log line says.
 - The fakes, and a whole day at 29.97 drop-frame with a salvo on every second, which takes under a second and about 40 MB.
