@@ -17,12 +17,13 @@ Notebook is Journal {
 
 with Journal = Notebook {}
 
-type Behavior = works | dawdles | refuses | goes_silent | panics | hangs
+type Behavior = works | lags | dawdles | refuses | goes_silent | panics | hangs
 
 fn act(behavior: Behavior, line: Str) fails Fault {
   if Journal.write(line) is not :done { fail :refused("canceled") }
   match behavior {
     :works => {}
+    :lags => if tasks.sleep(10ms) is not :woke { fail :refused("canceled") }
     :dawdles => if tasks.sleep(4s) is not :woke { fail :refused("canceled") }
     :refuses => fail :refused("locked")
     :goes_silent => fail :unconfirmed("silent")
@@ -143,6 +144,20 @@ test "undos that hang leave time for the others, whenever the salvo is interrupt
   expect ending
     is :needs_operator(_, [TakeFailure { name: "c", .. }, TakeFailure { name: "b", .. }])
   expect Journal.lines[4..] == ["restore old c", "restore old b", "restore old a"]
+}
+
+test "a router that hangs on every route doesn't keep an interrupted salvo's other takes on air" {
+  sim.set_max_delay(0ms)
+  ending = runs.keeping(() => {
+    var takes: List<Take> = [scripted("logo", undo: :lags)]
+    for index in 0..16 { takes.push(scripted("route {index}", undo: :hangs)) }
+    takes.push(scripted("last route", :hangs))
+    tasks.limit_waits(1s, () => fire(takes))
+  })
+
+  expect ending is :needs_operator(_, failed_undos)
+    and not failed_undos.any(undo => undo.name == "logo")
+  expect Journal.lines.last() == "restore old logo"
 }
 
 test "an ending tells the operator which takes to check" {
