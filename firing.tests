@@ -160,6 +160,49 @@ test "a router that hangs on every route doesn't keep an interrupted salvo's oth
   expect Journal.lines.last() == "restore old logo"
 }
 
+type Interruption = deadline | cancel
+
+fn fire_until(interruption: Interruption, takes: [Take]) -> Ending {
+  match interruption {
+    :deadline => tasks.limit_waits(1s, () => fire(takes))
+    :cancel => tasks.cancel_when(() => fire(takes), () => _ = tasks.sleep(1s))
+  }
+}
+
+// The takes that a salvo has on one device, whose undos all behave alike.
+data Device { undo: Undo, takes: TakeCount }
+
+type Undo = Behavior where it is :works | :lags | :refuses | :hangs
+type TakeCount = Int where 1 <= it <= 16
+type Devices = List<Device> where it.size <= 5
+
+test "after an interruption, every undo that can work does, whatever the others do" (
+  devices: Devices,
+  interruption: Interruption,
+  last_hangs: Bool,
+) {
+  sim.set_max_delay(0ms)
+  undos = devices.flat_map(device => List.filled(device.takes, device.undo))
+  ending = runs.keeping(() => {
+    var takes = List.filled_by(undos.size, index => scripted("{index}", undo: undos[index]))
+    takes.push(scripted("last", if last_hangs { :hangs } else { :refuses }))
+    fire_until(interruption, takes)
+  })
+
+  var restores = List<Text>(), broken = List<Text>()
+  for index, undo in reverse undos {
+    restores.push("restore old {index}")
+    if undo is not (:works | :lags) { broken.push("{index}") }
+  }
+
+  expect Journal.lines[undos.size + 1..] == restores
+  match ending {
+    :committed => panic("the last take fails")
+    :rolled_back(_) => expect broken.is_empty()
+    :needs_operator(_, failed_undos) => expect failed_undos.map(undo => undo.name) == broken
+  }
+}
+
 test "an ending tells the operator which takes to check" {
   ending = runs.keeping(() => fire([scripted("a", undo: :refuses), scripted("b", :goes_silent)]))
   expect "{ending}"
