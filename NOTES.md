@@ -5,7 +5,7 @@
 - **Does a fallback have a window of its own?** The spec gives it none, so it runs however late it is. After a long stall, the fallback of every missed salvo runs, oldest first.
 - **Does a failed take bring on the fallback?** It doesn't, since a salvo fires as itself or as its fallback and never as both.
 - **What if an undo fails?** Nothing can then take that take off air. The other undos still run, and the report names the takes that an operator has to check.
-- **Which undos get the time after a cancel or a deadline?** A package only has 5 seconds then. Giving each undo half of what's left (see Other rules) lets the working devices be restored when another one hangs, but can give up on an undo that's merely slow. After about ten that hang, only milliseconds are left.
+- **Which undos get the time after a cancel or a deadline?** A package only has 5 seconds then. Sharing them out (see Other rules) lets the working devices be restored when another one hangs, but can give up on an undo that's merely slow. When hundreds hang, a share is too short for the timers, and the earliest takes' undos may not be sent. When thousands do, the runtime can stop the caller's unit of work before it gets a report. The alternative is for the program to call `fire_next` inside `tasks.uncanceled`, and so wait as long as it chooses.
 - **Should salvos that are still waiting when `with_schedule` ends be logged?** They aren't, and are dropped with the schedule, since the program itself ended it. It can see from `next_time` that some are left.
 
 ## Rules that must always hold
@@ -24,6 +24,6 @@
 - A schedule has one rate, and refuses a salvo or a clock reading at any other. While the clock has no signal or the wrong rate, `fire_next` fails and every salvo goes on waiting.
 - A drop-frame timecode may be written with colons or semicolons. At any other rate a semicolon is refused.
 - A take that fails isn't undone by the rollback. If `devices.change` gets no answer, it tries to set the old state back, and the salvo needs an operator either way.
-- Undos still run after their task is canceled or passes its deadline, and then have 5 seconds in all. So that a device that hangs can't use them up, each undo but the last is given up on after half of the time that's left, and reported as failed. The same goes for `devices.change` setting an old state back.
+- Undos still run after their task is canceled or passes its deadline, and then have 5 seconds in all. So that a device that hangs can't use them up, an undo is given up on after its share, and reported as failed. That's half of the time that's left, until less than 2 seconds are. From then on it's an equal part for each undo that remains, and the last always has all that's left. `devices.change` has half for setting an old state back.
 - Only skips are logged. Everything else is in the report that `fire_next` returns.
 - A schedule lives in memory. A program that restarts has to remember which salvos it shouldn't add again.

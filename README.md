@@ -85,13 +85,14 @@ test "a locked logo takes the live report off air again" with salvo, devices {
 **Takes**
 - Takes are started in order, and none after one has failed. Each earlier take's undo is then started once, newest first, with what that take returned.
 - The ending is `:committed` exactly when every take succeeded, and `:rolled_back` exactly when one was refused and no undo failed. It names the take that failed, and every undo that did.
+- After a cancel or a deadline, the time that's worked out for an undo leaves each later one an equal part of the last second, or of what's left of it. Holding the undo to that time is only tested.
 - The code behind `devices.change` never sets a control whose state it couldn't read, and sends only the new state and then, if that went unanswered, the old one. A take or its undo only succeeds if the device confirmed it, and a take is only refused if nothing was sent or the device refused it.
 
 The proofs suppose that your handlers don't themselves fire salvos. They can't know that your clock is right, that a device tells the truth, or that your undo really undoes its take. The rates are proved against a second description of the standard, in timecode.stet.
 
 ## What's only tested
 - The last step to a handler: that starting a take calls its `run` and starting an undo calls its `undo`, that their results, faults and panics are passed back, and that `devices.change` joins its code to those two correctly. Generated schedules are also compared with a plain model.
-- That undos, and setting back an unanswered change, still reach their devices after a cancel or a deadline, and that a device that hangs leaves time for the others.
+- That undos, and setting back an unanswered change, still reach their devices after a cancel or a deadline, and that devices that hang leave time for the others, in salvos of up to 80 takes.
 - That the air matches the reports, when several schedules run at once while calls are lost or delayed.
 - Showing timecodes and endings as text, which error a bad timecode gets, and what a skip's log line says.
 - The fakes, and a whole day at 29.97 drop-frame with a salvo on every second, which takes under a second and about 40 MB.

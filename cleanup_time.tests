@@ -7,9 +7,9 @@ data Locked {}
 // Runs one cleanup for each wait, and returns when each one ended.
 fn end_times(waits: [Duration], then_fails: Bool) -> List<Duration> {
   start = Clock.monotonic()
-  waits.map(wait => {
-    use_half(() => {
-      if wait > 0s { _ = tasks.sleep(wait) }
+  List.filled_by(waits.size, index => {
+    use_share(followers: waits.size - 1 - index, () => {
+      if waits[index] > 0s { _ = tasks.sleep(waits[index]) }
       if then_fails { fail Locked {} }
     }) catch Locked(_) {}
 
@@ -35,6 +35,10 @@ test "a cleanup that ends in time is neither cut short nor held up" {
   expect interrupted_at(1s, [3s, 0s, 1s]) == [3s, 3s, 4s]
 }
 
-test "each cleanup that hangs uses half of the time that's left" {
-  expect interrupted_at(1s, [1h, 1h, 1h]) == [3500ms, 4750ms, 5375ms]
+test "cleanups that hang each use half of the time that's left, and the last one all of it" {
+  expect interrupted_at(1s, [1h, 1h, 1h]) == [3500ms, 4750ms, 6s]
+}
+
+test "when little time is left, cleanups that hang use equal parts of it" {
+  expect interrupted_at(1s, List.filled(7, 1h)) == [3500ms, 4750ms, 5s, 5250ms, 5500ms, 5750ms, 6s]
 }

@@ -59,7 +59,8 @@ fn exchange(control: Str, state: Str) -> Text fails Fault {
     // The command may have landed, and a rollback only undoes takes that succeeded. It may also
     // land after this one, so the take stays unconfirmed however this ends.
     if fault is :unconfirmed(_) {
-      _ = cleanup_time.use_half(() => Devices.set(control, replaced))
+      // All that follows is the rollback, which shares out its own time.
+      _ = cleanup_time.use_share(followers: 1, () => Devices.set(control, replaced))
     }
 
     fail fault

@@ -136,8 +136,8 @@ fn run_take(takes: [Take], index: Int) -> Text fails Fault {
   }
 }
 
-// As a cleanup, an undo can still reach its device after the task has been canceled. Each but the
-// last has to leave time for the others.
+// As a cleanup, an undo can still reach its device after the task has been canceled. It has to
+// leave time for those of the takes before it.
 fn undo_take(takes: [Take], index: Int, replaced: Str) fails Fault {
   require 0 <= index < takes.size
 
@@ -147,11 +147,7 @@ fn undo_take(takes: [Take], index: Int, replaced: Str) fails Fault {
 
   claim isolated_undo.calls.size == 1 and fails == (isolated_undo failed)
 
-  if index == 0 {
-    as_cleanup(() => isolated_undo(takes[index], replaced))
-  } else {
-    cleanup_time.use_half(() => isolated_undo(takes[index], replaced))
-  }
+  cleanup_time.use_share(followers: index, () => isolated_undo(takes[index], replaced))
 }
 
 fn isolated_undo(landed: Take, replaced: Str) fails Fault {
