@@ -17,7 +17,7 @@ Notebook is Journal {
 
 with Journal = Notebook {}
 
-type Behavior = works | lags | dawdles | refuses | goes_silent | panics | hangs
+type Behavior = works | lags | dawdles | refuses | goes_silent | panics | hangs | fades
 
 fn act(behavior: Behavior, line: Str) fails Fault {
   if Journal.write(line) is not :done { fail :refused("canceled") }
@@ -29,6 +29,7 @@ fn act(behavior: Behavior, line: Str) fails Fault {
     :goes_silent => fail :unconfirmed("silent")
     :panics => panic("a bug in a handler")
     :hangs => if tasks.sleep(1h) is not :woke { fail :refused("canceled") }
+    :fades => _ = tasks.sleep(1m)  // If it's cut short, it doesn't say so.
   }
 }
 
@@ -158,6 +159,15 @@ test "a router that hangs on every route doesn't keep an interrupted salvo's oth
   expect ending is :needs_operator(_, failed_undos)
     and not failed_undos.any(undo => undo.name == "logo")
   expect Journal.lines.last() == "restore old logo"
+}
+
+test "an undo that's cut short needs an operator, even if it doesn't say so" {
+  ending = runs.keeping(() => tasks.limit_waits(1s, () => fire([
+    scripted("a"),
+    scripted("b", undo: :fades),
+    scripted("c", :hangs),
+  ])))
+  expect ending is :needs_operator(_, [TakeFailure { name: "b", fault: :unconfirmed(_) }])
 }
 
 type Interruption = deadline | cancel
