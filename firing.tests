@@ -182,7 +182,7 @@ fn fire_until(interruption: Interruption, takes: [Take]) -> Ending {
 // The takes that a salvo has on one device, whose undos all behave alike.
 data Device { undo: Undo, takes: TakeCount }
 
-type Undo = Behavior where it is :works | :lags | :refuses | :hangs
+type Undo = Behavior where it is :works | :lags | :refuses | :hangs | :fades
 type TakeCount = Int where 1 <= it <= 16
 type Devices = List<Device> where it.size <= 5
 
