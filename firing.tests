@@ -117,6 +117,22 @@ test "a salvo that's interrupted by a deadline is still rolled back" {
   expect Journal.lines == ["run a", "run b", "restore old a"]
 }
 
+test "a take that's cut short isn't reported as on air, even if it doesn't say so" {
+  position = each(0..3)
+  ending = runs.keeping(
+    () => fire_until(
+      each(Interruption.all),
+      List.filled_by(
+        position + 1,
+        index => scripted("{index}", if index == position { :fades } else { :works }),
+      ),
+    )
+  )
+  expect ending is :needs_operator(TakeFailure { name, fault: :unconfirmed(_) }, [])
+    and name == "{position}"
+  expect Journal.lines.count(line => line.starts_with("restore")) == position
+}
+
 test "the last undo may use all of the time that's left after a deadline" {
   ending = runs.keeping(() => tasks.limit_waits(1s, () => fire([
     scripted("a", undo: :dawdles),
