@@ -50,7 +50,7 @@ Your program provides two ports around `with_schedule`: `salvo.HouseClock`, whic
 | `timecode.frame_count()`, `Timecode.from_frame_count(rate, count)` | Convert to and from frames since midnight. The rates go from 23.976 to 60, with drop-frame at 29.97 and 59.94. |
 | `last_reading.nearest(timecode)` | Works out the day, for a clock that only gives timecodes. It has to be read more often than every 12 hours. |
 
-A salvo or a fallback that fires has one of three endings. `:committed` means that every take is on air, and `:rolled_back` that none is. `:needs_operator` names the takes that may have been left on air, because one went unanswered or panicked, or an undo failed. **Raise an alarm for that one.**
+A salvo or a fallback that fires has one of three endings. `:committed` means that every take is on air, and `:rolled_back` that none is. `:needs_operator` names the takes that may have been left on air, because one went unanswered, was cut short or panicked, or an undo failed. **Raise an alarm for that one.**
 
 ## Testing your automation
 `with salvo, devices` gives a test a fake house clock and fake devices. The clock runs in simulated time once it's `set`, and can `lose_signal`. A control can work, be slow, refuse or go silent.
@@ -91,7 +91,7 @@ test "a locked logo takes the live report off air again" with salvo, devices {
 The proofs suppose that your handlers don't themselves fire salvos. They can't know that your clock is right, that a device tells the truth, or that your undo really undoes its take. The rates are proved against a second description of the standard, in timecode.stet.
 
 ## What's only tested
-- The last step to a handler: that starting a take calls its `run` and starting an undo calls its `undo`, that their results, faults and panics are passed back, and that `devices.change` joins its code to those two correctly. Generated schedules are also compared with a plain model.
+- The last step to a handler: that starting a take calls its `run` and starting an undo calls its `undo`, that their results, faults and panics are passed back, that one which is cut short counts as failed, and that `devices.change` joins its code to those two correctly. Generated schedules are also compared with a plain model.
 - That undos, and setting back an unanswered change, still reach their devices after a cancel or a deadline, and that devices that hang leave time for the others, in salvos of up to 80 takes.
 - That the air matches the reports, when several schedules run at once while calls are lost or delayed.
 - Showing timecodes and endings as text, which error a bad timecode gets, and what a skip's log line says.

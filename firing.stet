@@ -126,14 +126,11 @@ fn Firing.roll_back(take self, takes: [Take], take cause: TakeFailure) -> Ending
   }
 }
 
-// These two take an index so that claims can say which take is meant. Each isolates its handler,
-// since a panic would otherwise abandon the salvo midway.
+// These two take an index so that claims can say which take is meant.
 fn run_take(takes: [Take], index: Int) -> Text fails Fault {
   require 0 <= index < takes.size
 
-  tasks.isolated(() => takes[index].run()) catch tasks.StopReport(report) {
-    fail :unconfirmed("{report}")
-  }
+  call_handler(() => takes[index].run())
 }
 
 // As a cleanup, an undo can still reach its device after the task has been canceled. It has to
@@ -151,7 +148,16 @@ fn undo_take(takes: [Take], index: Int, replaced: Str) fails Fault {
 }
 
 fn isolated_undo(landed: Take, replaced: Str) fails Fault {
-  tasks.isolated(() => landed.undo(replaced)) catch tasks.StopReport(report) {
+  call_handler(() => landed.undo(replaced))
+}
+
+// A handler is isolated, since a panic would otherwise abandon the salvo midway. One whose wait was
+// cut short may return as usual with its work half done, so it isn't believed.
+fn call_handler<R: Copy + Owned>(handler: concurrent fn() -> R fails Fault) -> R fails Fault {
+  end = tasks.isolated(() => tasks.within(forever, handler)) catch tasks.StopReport(report) {
     fail :unconfirmed("{report}")
   }
+
+  :whole(returned) = end else fail :unconfirmed("it was cut short")
+  returned
 }

@@ -133,6 +133,13 @@ test "a take that's cut short isn't reported as on air, even if it doesn't say s
   expect Journal.lines.count(line => line.starts_with("restore")) == position
 }
 
+test "a time limit that a take sets for itself doesn't count as cutting it short" {
+  ending = runs.keeping(() => fire([
+    Take { name: "a", run: () => tasks.limit_waits(1s, () => "{tasks.sleep(1h)}"), undo: _ => {} },
+  ]))
+  expect ending == :committed
+}
+
 test "the last undo may use all of the time that's left after a deadline" {
   ending = runs.keeping(() => tasks.limit_waits(1s, () => fire([
     scripted("a", undo: :dawdles),
@@ -184,6 +191,15 @@ test "an undo that's cut short needs an operator, even if it doesn't say so" {
     scripted("c", :hangs),
   ])))
   expect ending is :needs_operator(_, [TakeFailure { name: "b", fault: :unconfirmed(_) }])
+}
+
+test "an undo that doesn't wait still counts as done when no time is left" {
+  ending = runs.keeping(() => tasks.limit_waits(1s, () => fire([
+    Take { name: "a", run: () => "", undo: _ => {} },
+    Take { name: "b", run: () => as_cleanup(() => "{tasks.sleep(1h)}"), undo: _ => {} },
+    scripted("c"),
+  ])))
+  expect ending is :rolled_back(TakeFailure { name: "c", .. })
 }
 
 type Interruption = deadline | cancel
