@@ -214,3 +214,15 @@ test "a canceled salvo never fires, and its id doesn't reach one that replaces i
 
   expect Air.cues == ["studio"]
 }
+
+test "salvos that are dropped because the clock ended the loop are logged" {
+  HouseClock.set(time("09:00:00:00", 0, :fps_30))
+  expect with_schedule(:fps_29_97_drop, (edit schedule) => {
+    _ = schedule.add(simple("weather", time("10:05:00;02")))
+    _ = schedule.add(simple("news", time("10:00:00;00")))
+    while schedule.next_time() is not none { _ = schedule.fire_next() }
+  }) fails WrongRate { .. }
+
+  expect Log.lines
+    == [`the schedule ended, and dropped salvo news, due at "10:00:00;00 on day 0", and 1 more`]
+}
