@@ -67,12 +67,12 @@ ClockError is Shown {
   }
 }
 
-// It's unique because a copy would fire each of the salvos again.
+// A copy would fire each of the salvos again, and dropping it would lose them without a word.
 pub unique type Schedule {
   pub readonly rate: Rate,
   waiting: SortedMap<SalvoId, Salvo>,
   added: Size,
-}
+} must finish
   claim @waiting.is_valid()
   claim every entry in @waiting.entries() {
     entry.value.at.timecode.rate == @rate
