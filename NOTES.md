@@ -6,7 +6,6 @@
 - **Does a failed take bring on the fallback?** It doesn't, since a salvo fires as itself or as its fallback and never as both.
 - **What if an undo fails?** Nothing can then take that take off air. The other undos still run, and the report names the takes that an operator has to check.
 - **Which undos get the time after a cancel or a deadline?** A package only has 5 seconds then. Sharing them out (see Other rules) lets the working devices be restored when another one hangs, but can give up on an undo that's merely slow. When hundreds hang, a share is too short for the timers, and the earliest takes' undos may not be sent. When thousands do, the runtime can stop the caller's unit of work before it gets a report. The alternative is for the program to call `fire_next` inside `tasks.uncanceled`, and so wait as long as it chooses.
-- **Should salvos that are still waiting when `with_schedule` ends be logged?** They aren't, and are dropped with the schedule, since the program itself ended it. It can see from `next_time` that some are left.
 
 ## Rules that must always hold
 1. A timecode that's turned into a frame count and back is the same timecode, at drop-frame rates too.
@@ -14,7 +13,7 @@
 3. Nothing goes on air before its timecode, even around midnight.
 4. A salvo that has missed its window never fires as itself, and one that's within its window does.
 5. When a take fails, the takes before it are undone, newest first, and no later take runs.
-6. No salvo goes missing silently. One that's skipped is logged.
+6. No salvo goes missing silently. One that's skipped is logged, and so are those still waiting when `with_schedule` returns or fails.
 
 ## Other rules
 - A window is counted in real frames and includes its last one. It limits when a salvo starts, and not how long its takes last.
@@ -26,5 +25,5 @@
 - A take that fails isn't undone by the rollback. If `devices.change` gets no answer, it tries to set the old state back, and the salvo needs an operator either way.
 - A take or an undo that returns as usual after a cancel or a deadline has cut one of its waits short counts as failed, and needs an operator, since it may be half done.
 - Undos still run after their task is canceled or passes its deadline, and then have 5 seconds in all. So that a device that hangs can't use them up, an undo is given up on after its share, and reported as failed. That's half of the time that's left, until less than 2 seconds are. From then on it's an equal part for each undo that remains, and the last always has all that's left. `devices.change` has half for setting an old state back.
-- Only skips are logged. Everything else is in the report that `fire_next` returns.
+- Only skips and dropped salvos are logged. The dropped ones share a line, which names the earliest and counts the rest. Everything else is in the report that `fire_next` returns.
 - A schedule lives in memory. A program that restarts has to remember which salvos it shouldn't add again.

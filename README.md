@@ -23,7 +23,7 @@ fn play_news() {
     })
 
     while schedule.next_time() is not none {
-      // Salvos wait out a gap in the clock's signal, and any other failure ends the loop.
+      // Salvos wait out a gap in the clock's signal. Any other failure drops them, and logs that.
       due = schedule.fire_next() catch ClockError.no_signal { none }
       if due is some(report) { show(report) } else { _ = tasks.sleep(2ms) }
     }
@@ -81,6 +81,7 @@ test "a locked logo takes the live report off air again" with salvo, devices {
 - A salvo is played exactly as it was stored. Within its window its own takes are fired, and after that its fallback's. One that's late and has no fallback runs nothing, and a line is logged. The report says which of these happened.
 - If the clock gives a reading at the schedule's rate and a salvo is due, the earliest one is dealt with, and the others stay as they were. Of those that tie, it's the one that was added first.
 - `next_time` is the time of the earliest salvo that's waiting, and is none only if there isn't one.
+- When `with_schedule` returns or fails with salvos still waiting, a line is logged.
 
 **Takes**
 - Takes are started in order, and none after one has failed. Each earlier take's undo is then started once, newest first, with what that take returned.
@@ -94,5 +95,5 @@ The proofs suppose that your handlers don't themselves fire salvos. They can't k
 - The last step to a handler: that starting a take calls its `run` and starting an undo calls its `undo`, that their results, faults and panics are passed back, that one which is cut short counts as failed, and that `devices.change` joins its code to those two correctly. Generated schedules are also compared with a plain model.
 - That undos, and setting back an unanswered change, still reach their devices after a cancel or a deadline, and that devices that hang leave time for the others, in salvos of up to 80 takes.
 - That the air matches the reports, when several schedules run at once while calls are lost or delayed.
-- Showing timecodes and endings as text, which error a bad timecode gets, and what a skip's log line says.
+- Showing timecodes and endings as text, which error a bad timecode gets, and what the log's lines say.
 - The fakes, and a whole day at 29.97 drop-frame with a salvo on every second, which takes under a second and about 40 MB.

@@ -97,14 +97,34 @@ spec fn others_still_wait(before: Schedule, after: Schedule, id: SalvoId) -> Boo
   }
 }
 
-// Runs `work` with an empty schedule, which lasts until it returns. The ports that takes use have
-// to be provided around this call.
+// Runs `work` with an empty schedule, which lasts until it returns or fails. Any salvos that are
+// still waiting then are dropped and logged. The ports that takes use have to be provided around
+// this call.
 pub fn with_schedule<R: Owned, E>(rate: Rate, work: scope fn(edit Schedule) -> R fails E) -> R
-    fails E {
+    fails E uses Log {
+  claim Schedule.close called
+
   runs.keeping(() => {
     var schedule = Schedule { rate, waiting: SortedMap.new(), added: 0 }
-    work(edit schedule)
+    result = work(edit schedule) catch failure {
+      schedule.close()
+      fail failure
+    }
+
+    schedule.close()
+    result
   })
+}
+
+// One line says which salvos are lost, since they're the earliest and all that follow it.
+fn Schedule.close(take self) {
+  claim (Log.line called) == (any id: SalvoId { (old self).has(id) })
+
+  Schedule { waiting, .. } = take self
+  first = waiting.first() else return
+  Log.line(
+    "the schedule ended, and dropped salvo {first.value.name}, due at {first.value.at}, and {waiting.size - 1} more"
+  )
 }
 
 // Stores a salvo. If its time has already passed, it's simply late.

@@ -107,7 +107,7 @@ test "a schedule agrees with a plain list, however the clock jumps" (steps: List
   Devices.add("program", "black")
   Devices.add("preview", "black")
   Devices.add("locked", "black", :refuses("locked"))
-  salvo.with_schedule(:fps_29_97_drop, (edit schedule) => {
+  (waiting, logged) = salvo.with_schedule(:fps_29_97_drop, (edit schedule) => {
     var model = Model { air: Devices.states }, ids = List<SalvoId>()
     for step in steps {
       match step {
@@ -127,5 +127,11 @@ test "a schedule agrees with a plain list, however the clock jumps" (steps: List
       expect ids.map(id => schedule.has(id)) == model.plans.map(plan => plan is not none)
       expect schedule.next_time() == model.next_slot().map(slot => time(slot))
     }
+
+    (model.plans.count(plan => plan is not none), Log.lines.size)
   })
+
+  // The salvos that were left are owned up to, in one line.
+  expect Log.lines.size == logged + min(waiting, 1)
+  expect waiting == 0 or Log.lines[logged].ends_with("and {waiting - 1} more")
 }
