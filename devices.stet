@@ -29,6 +29,7 @@ pub fn change(control: Str, state: Str) -> Take uses Devices, tasks {
 fn exchange(control: Str, state: Str) -> Text fails Fault {
   // A change that couldn't be undone is never made.
   claim before Devices.set(changed, _) { Devices.read(changed) returned :state(_) }
+  claim before Devices.read(asked) { asked == control }
 
   // The control is given its new state, and after that only the one that it had.
   claim before Devices.set(changed, sent) {

@@ -11,6 +11,10 @@ import ./firing
 import ./house_time
 import ./timecode
 
+// The claims on `fire_next` cover all that goes on air, as nothing else here can fire a salvo.
+claim never uses firing.fire except [play]
+claim never uses play except [Schedule.fire_next]
+
 pub type Rate = timecode.Rate
 pub type Timecode = timecode.Timecode
 pub type TimecodeError = timecode.TimecodeError
@@ -182,7 +186,6 @@ pub fn Schedule.next_time(self) -> HouseTime? {
 pub fn Schedule.fire_next(edit self) -> Report? fails ClockError | WrongRate
     uses HouseClock, Log, tasks {
   // Takes only run for one salvo, exactly as it was stored, and by the clock's latest reading.
-  claim never uses firing.fire except [play]
   claim play.calls.size <= 1
   claim before play(id, salvo, now) {
     identical((old self).waiting.get(id), some(salvo))
@@ -199,6 +202,7 @@ pub fn Schedule.fire_next(edit self) -> Report? fails ClockError | WrongRate
   }
 
   // No salvo that's due is passed over.
+  claim HouseClock.now called
   claim every HouseClock.now() returned answer {
     if answer is :reading(now) and now.timecode.rate == @rate {
       succeeds and every entry in (old self).waiting.entries() {
