@@ -138,18 +138,14 @@ fn run_take(takes: [Take], index: Int) -> Text fails Fault {
 fn undo_take(takes: [Take], index: Int, replaced: Str) fails Fault {
   require 0 <= index < takes.size
 
-  claim before isolated_undo(landed, given) {
-    identical(landed, takes[index]) and given == replaced
-  }
+  claim before call_undo(landed, given) { identical(landed, takes[index]) and given == replaced }
 
-  claim isolated_undo.calls.size == 1 and fails == (isolated_undo failed)
+  claim call_undo.calls.size == 1 and fails == (call_undo failed)
 
-  cleanup_time.use_share(followers: index, () => isolated_undo(takes[index], replaced))
+  cleanup_time.use_share(followers: index, () => call_undo(takes[index], replaced))
 }
 
-fn isolated_undo(landed: Take, replaced: Str) fails Fault {
-  call_handler(() => landed.undo(replaced))
-}
+fn call_undo(landed: Take, replaced: Str) fails Fault { call_handler(() => landed.undo(replaced)) }
 
 // A handler is isolated, since a panic would otherwise abandon the salvo midway. One whose wait was
 // cut short may return as usual with its work half done, so it isn't believed.

@@ -47,6 +47,15 @@ fn scripted(name: Str, run: Behavior = :works, undo: Behavior = :works) -> Take 
   }
 }
 
+type Interruption = deadline | cancel
+
+fn fire_until(interruption: Interruption, takes: [Take]) -> Ending {
+  match interruption {
+    :deadline => tasks.limit_waits(1s, () => fire(takes))
+    :cancel => tasks.cancel_when(() => fire(takes), () => _ = tasks.sleep(1s))
+  }
+}
+
 test "the takes run in order" {
   expect runs.keeping(() => fire([scripted("a"), scripted("b"), scripted("c")])) == :committed
   expect Journal.lines == ["run a", "run b", "run c"]
@@ -158,11 +167,7 @@ test "undos that hang leave time for the others, whenever the salvo is interrupt
       scripted("c", undo: :hangs),
       scripted("d", last),
     ]
-    if each(true, false) {
-      tasks.limit_waits(1s, () => fire(takes))
-    } else {
-      tasks.cancel_when(() => fire(takes), () => _ = tasks.sleep(1s))
-    }
+    fire_until(each(Interruption.all), takes)
   })
 
   expect ending
@@ -200,15 +205,6 @@ test "an undo that doesn't wait still counts as done when no time is left" {
     scripted("c"),
   ])))
   expect ending is :rolled_back(TakeFailure { name: "c", .. })
-}
-
-type Interruption = deadline | cancel
-
-fn fire_until(interruption: Interruption, takes: [Take]) -> Ending {
-  match interruption {
-    :deadline => tasks.limit_waits(1s, () => fire(takes))
-    :cancel => tasks.cancel_when(() => fire(takes), () => _ = tasks.sleep(1s))
-  }
 }
 
 // The takes that a salvo has on one device, whose undos all behave alike.
