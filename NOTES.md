@@ -1,8 +1,11 @@
 # Notes
 
 ## Open questions about the spec
+- **May two schedules, or a schedule and an operator, change the same control at once?** Nothing stops them, and `devices.change` puts back the state that it read without looking again. If two salvos overlap on a control and both roll back, the second can restore the first one's take, while both report `:rolled_back`. The alternatives are to lock a control for the length of a salvo, or to read it before each undo and call for an operator if it has changed.
+- **What should happen to a salvo when other code panics in the same unit of work?** The runtime stops it where it is, with no undos and no report, and its schedule's waiting salvos aren't logged. A cleanup can't hold a handler, so the package can't roll it back, and the program has to give each schedule its own `tasks.isolated`. The alternative is to save what each take replaced, so that it can be restored afterward.
+- **Should an id from another schedule be refused?** It isn't. Two schedules that are filled alike give out equal ids, so `cancel` on the wrong one withdraws that one's salvo. The alternative is for each schedule to have an identity that its ids carry.
 - **Which day does a timecode mean?** A timecode repeats every 24 hours, so at 23:59 a salvo for 00:00:10:00 would look almost a day late, and its fallback would go on air early. Each salvo and each clock reading therefore has a day number as well.
-- **Does a fallback have a window of its own?** The spec gives it none, so it runs however late it is. After a long stall, the fallback of every missed salvo runs, oldest first.
+- **Does a fallback have a window of its own?** The spec gives it none, so it runs however late it is. After a long stall, the fallback of every missed salvo runs, oldest first, and that can take long enough for a salvo that was on time to be skipped. The alternative is a second window, after which the fallback is skipped too.
 - **Does a failed take bring on the fallback?** It doesn't, since a salvo fires as itself or as its fallback and never as both.
 - **What if an undo fails?** Nothing can then take that take off air. The other undos still run, and the report names the takes that an operator has to check.
 - **Which undos get the time after a cancel or a deadline?** A package only has 5 seconds then. Sharing them out (see Other rules) lets the working devices be restored when another one hangs, but can give up on an undo that's merely slow. When hundreds hang, a share is too short for the timers, and the earliest takes' undos may not be sent. When thousands do, the runtime can stop the caller's unit of work before it gets a report. The alternative is for the program to call `fire_next` inside `tasks.uncanceled`, and so wait as long as it chooses.
@@ -24,6 +27,6 @@
 - A drop-frame timecode may be written with colons or semicolons. At any other rate a semicolon is refused.
 - A take that fails isn't undone by the rollback. If `devices.change` gets no answer, it tries to set the old state back, and the salvo needs an operator either way.
 - A take or an undo that returns as usual after a cancel or a deadline has cut one of its waits short counts as failed, and needs an operator, since it may be half done.
-- Undos still run after their task is canceled or passes its deadline, and then have 5 seconds in all. So that a device that hangs can't use them up, an undo is given up on after its share, and reported as failed. That's half of the time that's left, until less than 2 seconds are. From then on it's an equal part for each undo that remains, and the last always has all that's left. `devices.change` has half for setting an old state back.
+- Undos still run after their task is canceled or passes its deadline, and then have 5 seconds in all. So that a device that hangs can't use them up, an undo is given up on after its share, and reported as failed. That's half of the time that's left, until less than 2 seconds are. From then on it's an equal part for each undo that remains, and the last always has all that's left. `devices.change` has half for setting an old state back. A handler or a provider that waits inside its own `as_cleanup` can't be given up on, and can use all of the time.
 - Only skips and dropped salvos are logged. The dropped ones share a line, which names the earliest and counts the rest. Everything else is in the report that `fire_next` returns.
 - A schedule lives in memory. A program that restarts has to remember which salvos it shouldn't add again.
