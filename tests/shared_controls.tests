@@ -1,0 +1,91 @@
+// Rolls salvos back while an operator or another schedule uses the same controls. It uses only
+// what the package's users see.
+
+import salvo { Ending, Fault, HouseClock, HouseTime, Salvo, Take, TakeFailure, Timecode }
+import system { FakeLog }
+import tasks
+import salvo/devices { Devices, change }
+
+with salvo, devices, Log = FakeLog.new()
+
+fn at(timecode: Str) -> HouseTime {
+  HouseTime { day: 0, timecode: Timecode.parse(:fps_25, timecode) }
+}
+
+fn set_up() {
+  HouseClock.set(at("10:00:00:00"))
+  Devices.add("program", "studio")
+  Devices.add("logo", "off")
+}
+
+fn server_take() -> Take {
+  Take {
+    name: "server",
+    run: () => {
+      _ = tasks.sleep(1s)
+      fail Fault.refused("no clip")
+    },
+    undo: _ => panic("it never succeeds"),
+  }
+}
+
+const server_refused = TakeFailure { name: "server", fault: :refused("no clip") }
+
+// Runs a schedule whose one salvo makes these changes, and then has the server take.
+fn play(timecode: Str, changes: [(Str, Str)]) -> Ending {
+  salvo.with_schedule(:fps_25, (edit schedule) => {
+    takes = changes.map(((control, state)) => change(control, state)) + [server_take()]
+    _ = schedule.add(Salvo { name: "salvo", at: at(timecode), window: 5, takes })
+    loop {
+      if schedule.fire_next()?.outcome is some(:fired(ending)) { return ending }
+      _ = tasks.sleep(2ms)
+    }
+  }) catch failure {
+    panic("{failure}")
+  }
+}
+
+// The operator acts while the server take is waiting.
+fn play_beside(changes: [(Str, Str)], operator: concurrent fn()) -> Ending {
+  tasks.all(
+    () => play("10:00:00:00", changes),
+    () => {
+      _ = tasks.sleep(500ms)
+      operator()
+    },
+  ).0
+}
+
+fn left_alone(name: Str, found: Str) -> TakeFailure {
+  TakeFailure { name, fault: :refused("it has since been changed to {found}") }
+}
+
+test "a rollback leaves an operator's change on air, says so, and undoes the rest" {
+  set_up()
+  ending =
+    play_beside([("logo", "on"), ("program", "remote")], () => _ = Devices.set("program", "slate"))
+  expect Devices.changes == ["logo=on", "program=remote", "program=slate", "logo=off"]
+  expect ending == :needs_operator(server_refused, [left_alone("program to remote", "slate")])
+}
+
+test "of two salvos that overlap on a control, the one that's left on air needs an operator" {
+  set_up()
+  (first, second) = tasks.all(
+    () => play("10:00:00:00", [("program", "remote")]),
+    () => play("10:00:00:12", [("program", "ads")]),
+  )
+  expect Devices.changes == ["program=remote", "program=ads", "program=remote"]
+  expect first == :needs_operator(server_refused, [left_alone("program to remote", "ads")])
+  expect second == :rolled_back(server_refused)
+}
+
+test "a salvo's own changes to a control are undone, even if it can no longer be read" {
+  set_up()
+  unanswered = each(0, 2)
+  ending = play_beside([("program", "remote"), ("program", "ads")], () => {
+    for _ in 0..unanswered { Devices.read.answer_next(:no_answer) }
+  })
+
+  expect Devices.changes == ["program=remote", "program=ads", "program=remote", "program=studio"]
+  expect ending == :rolled_back(server_refused)
+}
