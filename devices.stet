@@ -9,6 +9,9 @@ import tasks
 import ./cleanup_time
 import ./salvo { Fault, Take }
 
+// The claims on these two cover all that's sent to a device.
+claim never uses Devices.set except [exchange, restore]
+
 // The automation provides this. It chooses the names of controls and states, and how long to wait
 // for each device.
 pub port Devices {
@@ -21,7 +24,7 @@ pub fn change(control: Str, state: Str) -> Take uses Devices, tasks {
   Take {
     name: "{control} to {state}",
     run: () => exchange(control, state),
-    undo: replaced => set(control, replaced),
+    undo: replaced => restore(control, state, replaced),
   }
 }
 
@@ -70,8 +73,26 @@ fn exchange(control: Str, state: Str) -> Text fails Fault {
   replaced
 }
 
+// Undoes the change of a control to `state`.
+fn restore(control: Str, state: Str, replaced: Str) fails Fault {
+  // It looks before it sends anything, and never overwrites a state that the change didn't set.
+  claim before Devices.read(asked) { asked == control }
+  claim before Devices.set(changed, sent) {
+    changed == control and sent == replaced and Devices.read called and not has_seen_other(state)
+  }
+
+  // Nothing else keeps the old state from being sent. Unless that's confirmed, the undo fails.
+  claim Devices.set.calls.size == if has_seen_other(state) { 0 } else { 1 }
+  claim succeeds == (Devices.set returned :done)
+
+  set(control, replaced)
+}
+
+spec fn has_seen_other(state: Str) -> Bool {
+  any Devices.read(_) returned answer { answer is :state(found) and found != state }
+}
+
 fn set(control: Str, state: Str) fails Fault {
-  // This is also the undo, so a rollback is only reported if the devices have confirmed it.
   claim Devices.set.calls.size == 1 and Devices.set(control, state) called
   claim succeeds == (Devices.set returned :done)
 

@@ -89,3 +89,38 @@ test "a salvo's own changes to a control are undone, even if it can no longer be
   expect Devices.changes == ["program=remote", "program=ads", "program=remote", "program=studio"]
   expect ending == :rolled_back(server_refused)
 }
+
+type Control = program | logo
+type State = studio | remote | slate
+type Changes = List<(Control, State)> where it.size <= 5
+
+test "whatever anyone else changes, a rollback undoes just the changes that are still showing" (
+  own: Changes,
+  others: Changes,
+) {
+  set_up()
+  var air = copy Devices.states, replaced = List<Text>()
+  for (control, state) in own { replaced.push(replace(edit air[control.name], state.name)) }
+  for (control, state) in others { air[control.name] = state.name }
+
+  var sent = List<Text>(), failed_undos = List<TakeFailure>()
+  for index, (control, state) in reverse own {
+    if air[control.name] == state.name {
+      air[control.name] = replaced[index]
+      sent.push("{control.name}={replaced[index]}")
+    } else {
+      failed_undos.push(left_alone("{control.name} to {state.name}", air[control.name]))
+    }
+  }
+
+  ending = play_beside(own.map(((control, state)) => (control.name, state.name)), () => {
+    for (control, state) in others { _ = Devices.set(control.name, state.name) }
+  })
+
+  expect Devices.changes[own.size + others.size..] == sent
+  if failed_undos.is_empty() {
+    expect ending == :rolled_back(server_refused)
+  } else {
+    expect ending == :needs_operator(server_refused, failed_undos)
+  }
+}
