@@ -1,7 +1,7 @@
 # Notes
 
 ## Open questions about the spec
-- **May two schedules, or a schedule and an operator, change the same control at once?** Nothing stops them, and `devices.change` puts back the state that it read without looking again. If two salvos overlap on a control and both roll back, the second can restore the first one's take, while both report `:rolled_back`. The alternatives are to lock a control for the length of a salvo, or to read it before each undo and call for an operator if it has changed.
+- **When a salvo changes one control twice, should one undo's finding hold for the other?** It doesn't, since each change is judged by its own read. Say that a salvo sets program to remote and then to ads, and the undo of ads finds it changed. The undo of remote still sends the old state if program now shows remote, or can no longer be read. The salvo needs an operator either way. The alternative is to leave a control alone for the rest of a rollback once it's been found changed.
 - **What should happen to a salvo when other code panics in the same unit of work?** The runtime stops it where it is, with no undos and no report, and its schedule's waiting salvos aren't logged. A cleanup can't hold a handler, so the package can't roll it back, and the program has to give each schedule its own `tasks.isolated`. The alternative is to save what each take replaced, so that it can be restored afterward.
 - **Should an id from another schedule be refused?** It isn't. Two schedules that are filled alike give out equal ids, so `cancel` on the wrong one withdraws that one's salvo. The alternative is for each schedule to have an identity that its ids carry.
 - **Which day does a timecode mean?** A timecode repeats every 24 hours, so at 23:59 a salvo for 00:00:10:00 would look almost a day late, and its fallback would go on air early. Each salvo and each clock reading therefore has a day number as well.
@@ -17,6 +17,7 @@
 4. A salvo that has missed its window never fires as itself, and one that's within its window does.
 5. When a take fails, the takes before it are undone, newest first, and no later take runs.
 6. No salvo goes missing silently. One that's skipped is logged, and so are those still waiting when `with_schedule` returns or fails.
+7. An undo never overwrites a control that it has found changed, and the operator is always told. Every other earlier take is still undone, newest first.
 
 ## Other rules
 - A window is counted in real frames and includes its last one. It limits when a salvo starts, and not how long its takes last.
@@ -28,5 +29,6 @@
 - A take that fails isn't undone by the rollback. If `devices.change` gets no answer, it tries to set the old state back, and the salvo needs an operator either way.
 - A take or an undo that returns as usual after a cancel or a deadline has cut one of its waits short counts as failed, and needs an operator, since it may be half done.
 - Undos still run after their task is canceled or passes its deadline, and then have 5 seconds in all. So that a device that hangs can't use them up, an undo is given up on after its share, and reported as failed. That's half of the time that's left, until less than 2 seconds are. From then on it's an equal part for each undo that remains, and the last always has all that's left. `devices.change` has half for setting an old state back. A handler or a provider that waits inside its own `as_cleanup` can't be given up on, and can use all of the time.
+- After a cancel or a deadline, the read before an undo may use about half of that undo's share, or a quarter for the last undo. It isn't waited for at all if that's under 5 ms. A read that takes longer, or panics, counts as unanswered, so the old state is sent.
 - Only skips and dropped salvos are logged. The dropped ones share a line, which names the earliest and counts the rest. Everything else is in the report that `fire_next` returns.
 - A schedule lives in memory. A program that restarts has to remember which salvos it shouldn't add again.

@@ -45,15 +45,17 @@ Your program provides two ports around `with_schedule`: `salvo.HouseClock`, whic
 | `schedule.add(salvo)` | Stores a salvo, and returns its id for this schedule's `has` and `cancel`. |
 | `schedule.fire_next()` | Reads the clock, and deals with the earliest salvo that's due. Call it until it returns none, at least once a frame. |
 | `schedule.next_time()` | Returns the time of the earliest salvo that's waiting. |
-| `devices.change(control, state)` | Makes a take whose undo restores the state that it replaced. |
+| `devices.change(control, state)` | Makes a take whose undo restores the state that it replaced, unless the control has been changed again. |
 | `Take { name, run, undo }` | Makes a take from your own handlers, which may use any port. `undo` is given the text that `run` returned. Either can fail with a `Fault`. |
 | `timecode.frame_count()`, `Timecode.from_frame_count(rate, count)` | Convert to and from frames since midnight. The rates go from 23.976 to 60, with drop-frame at 29.97 and 59.94. |
 | `last_reading.nearest(timecode)` | Works out the day, for a clock that only gives timecodes. It has to be read more often than every 12 hours. |
 
 A salvo or a fallback that fires has one of three endings. `:committed` means that every take is on air, and `:rolled_back` that none is. `:needs_operator` names the takes that may have been left on air, because one went unanswered, was cut short or panicked, or an undo failed. **Raise an alarm for that one.**
 
+Before a `devices.change` is undone, its control is read. If it shows any state but the one that the change set, nothing is sent, and the undo fails with a reason that gives that state. If it can't be read, the old state is sent. Someone else's change can't be seen if it's to the same state, or if it comes between the read and the undo. Each undo goes by its own read, even when a salvo changes one control twice.
+
 For a rollback to work, your program has to see to these:
-- Nothing else changes a control while a salvo that uses it is firing. An undo would overwrite that change, and might put another schedule's undone take back on air.
+- A `Devices` provider reads a state back just as it was set. One that's sent "remote" and reads back "REMOTE" makes the control look changed, so the take stays on air.
 - A schedule that runs beside other tasks has its own `tasks.isolated` around `with_schedule`. Otherwise a panic in one of them stops the salvo midway.
 - Handlers and providers have their own time limits, and don't wait inside `as_cleanup`. The package only limits an undo after a cancel or a deadline, and can't limit one that's in a cleanup of its own.
 
@@ -92,13 +94,15 @@ test "a locked logo takes the live report off air again" with salvo, devices {
 - Takes are started in order, and none after one has failed. Each earlier take's undo is then started once, newest first, with what that take returned.
 - The ending is `:committed` exactly when every take succeeded, and `:rolled_back` exactly when one was refused and no undo failed. It names the take that failed, and every undo that did.
 - After a cancel or a deadline, the time that's worked out for an undo leaves each later one an equal part of the last second, or of what's left of it. Counting those later ones, and holding the undo to its time, are only tested.
-- The code behind `devices.change` never sets a control whose state it couldn't read, and sends only the new state and then, if that went unanswered, the old one. A take or its undo only succeeds if the device confirmed it, and a take is only refused if nothing was sent or the device refused it.
+- The code behind `devices.change` never sets a control whose state it couldn't read, and sends only the new state and then, if that went unanswered, the old one. It only succeeds if the device confirmed it, and is only refused if nothing was sent or the device refused it.
+- Its undo tries to read the control first. If the answer is another state, it sends nothing and fails. Otherwise, or if the read is stopped by a panic or a limit, it sends the old state once, and succeeds exactly when the device confirms that.
 
 The proofs suppose that your handlers don't themselves fire salvos, and that a panic or a limit elsewhere doesn't stop the call midway. They can't know that your clock is right, that a device tells the truth, or that your undo really undoes its take. The rates are proved against a second description of the standard, in timecode.stet.
 
 ## What's only tested
 - The last step to a handler: that starting a take calls its `run` and starting an undo calls its `undo`, that their results, faults and panics are passed back, that one which is cut short counts as failed, and that `devices.change` joins its code to those two correctly. Generated schedules are also compared with a plain model.
 - That undos, and setting back an unanswered change, still reach their devices after a cancel or a deadline, and that devices that hang leave time for the others, in salvos of up to 80 takes.
-- That the air matches the reports, when several schedules run at once on separate controls, while calls are lost or delayed.
+- That a read which hangs after a cancel or a deadline leaves time to send the old state, and that the reason for a failed undo gives the state that was found.
+- That the air matches the reports when an operator or a second schedule changes a salvo's controls, and when several schedules run at once on separate controls while calls are lost or delayed.
 - Showing timecodes and endings as text, which error a bad timecode gets, and what the log's lines say.
 - The fakes, and a whole day at 29.97 drop-frame with a salvo on every second, which takes under a second and about 40 MB.

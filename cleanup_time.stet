@@ -2,8 +2,14 @@
 
 import tasks
 
+// The runtime sets this.
+const allowance = 5s
+
 // The end of the time, which a slow cleanup can't take from the others.
 const reserve = 1s
+
+// A timer that's set for less than this can overshoot by as much again.
+const shortest_wait = 5ms
 
 // How long a cleanup may wait, when `followers` more have to run in the time that's left. Half
 // suits a device that's merely slow, but a router that hangs on a dozen routes would halve the time
@@ -24,11 +30,21 @@ fn share(left: Duration, followers: Size) -> Duration {
 // during it, `work` may only wait for its share of the time that's left. A device that hangs would
 // otherwise use it all, and the undos that follow would never reach the devices that still work.
 pub fn use_share<R: Owned, E: Copy>(followers: Size, work: fn() -> R fails E) -> R fails E {
+  // A deadline is all that a handler can see of its time. This one tells `use_part_of_share` how
+  // much there is, and is late enough that it never ends a wait.
+  deadline = if tasks.is_canceled() {
+    as_cleanup(() => share(tasks.deadline_left(), followers)) * 2
+  } else {
+    forever
+  }
+
   overdue = tasks.Notify.new()
   finished = tasks.Notify.new()
   finished.watch(
     finish => tasks.cancel_when(
-      () => wake_after(finished, () => as_cleanup(() => tasks.cancel_on_wake(overdue, work))),
+      () => wake_after(finished, () => as_cleanup(() => {
+        tasks.limit_waits(deadline, () => tasks.cancel_on_wake(overdue, work))
+      })),
       () => {
         _ = finish.wait()  // This is outside the cleanup, so an interruption ends it too.
         if as_cleanup(() => finish.wait(share(tasks.deadline_left(), followers))) is not :woke {
@@ -37,6 +53,21 @@ pub fn use_share<R: Owned, E: Copy>(followers: Size, work: fn() -> R fails E) ->
       },
     )
   )
+}
+
+// Runs a step inside `use_share`, and leaves about half of the share for what follows it. Until the
+// task is interrupted, it has no limit.
+pub fn use_part_of_share<R: Owned>(step: fn() -> R) -> R {
+  tasks.cancel_when(step, () => {
+    // Nothing wakes a cleanup when its task is canceled. Only its deadline changes.
+    while tasks.deadline_left() > allowance {
+      if tasks.sleep(50ms) is not :woke { return }
+    }
+
+    // A share is at least half of the time to the deadline, whenever the interruption came.
+    part = tasks.deadline_left() / 4
+    _ = tasks.sleep(if part >= shortest_wait { part } else { 0s })
+  })
 }
 
 // Wakes `key` once `work` has returned or failed.

@@ -19,7 +19,8 @@ pub port Devices {
   set(control: Str, state: Str) within forever -> done | refused(Text) | no_answer
 }
 
-// A take that sets a control. Its undo restores the state that the control had as the take ran.
+// A take that sets a control. Its undo restores the state that the control had as the take ran, but
+// sends nothing and fails if it finds that the control has been changed again.
 pub fn change(control: Str, state: Str) -> Take uses Devices, tasks {
   Take {
     name: "{control} to {state}",
@@ -76,20 +77,40 @@ fn exchange(control: Str, state: Str) -> Text fails Fault {
 // Undoes the change of a control to `state`.
 fn restore(control: Str, state: Str, replaced: Str) fails Fault {
   // It looks before it sends anything, and never overwrites a state that the change didn't set.
-  claim before Devices.read(asked) { asked == control }
+  claim before look_at(asked) { asked == control }
   claim before Devices.set(changed, sent) {
-    changed == control and sent == replaced and Devices.read called and not has_seen_other(state)
+    changed == control and sent == replaced and look_at called and not has_seen_other(state)
   }
 
   // Nothing else keeps the old state from being sent. Unless that's confirmed, the undo fails.
   claim Devices.set.calls.size == if has_seen_other(state) { 0 } else { 1 }
   claim succeeds == (Devices.set returned :done)
 
+  // A read that panics is one more way that a control can't be read.
+  seen = look_at(control) catch tasks.StopReport(_) { none }
+  if seen is some(found) and found != state {
+    fail :refused("it has since been changed to {found}")
+  }
+
   set(control, replaced)
 }
 
 spec fn has_seen_other(state: Str) -> Bool {
-  any Devices.read(_) returned answer { answer is :state(found) and found != state }
+  any look_at(_) returned seen { seen is some(found) and found != state }
+}
+
+// Returns none if the device doesn't answer in time to leave some for sending the old state.
+fn look_at(control: Str) -> Text? fails tasks.StopReport {
+  claim before Devices.read(asked) { asked == control }
+  claim if succeeds { Devices.read.calls.size == 1 }
+  claim if succeeds {
+    every Devices.read(_) returned said {
+      if said is :state(found) { result == found } else { result is none }
+    }
+  }
+
+  answer = tasks.isolated(() => cleanup_time.use_part_of_share(() => Devices.read(control)))
+  if answer is :state(found) { found } else { none }
 }
 
 fn set(control: Str, state: Str) fails Fault {

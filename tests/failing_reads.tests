@@ -1,0 +1,137 @@
+// Interrupts salvos whose devices have trouble with reads, but still take what they're sent. It
+// uses only what the package's users see.
+
+import salvo { Ending, Fault, HouseClock, HouseTime, Salvo, Take, TakeFailure, Timecode }
+import sim { Sim }
+import system { FakeLog }
+import tasks
+import salvo/devices { Devices, change }
+
+type Reading = answers | lags | hangs | panics
+
+data Route { reading: Reading, set_time: Duration = 0s, is_taken_over: Bool = false }
+
+// A control's name is its route's position. Every route works until the rollback begins.
+shared type Router { routes: List<Route> = [], is_rolling_back: Bool = false, sent: List<Int> = [] }
+
+fn position(control: Str) -> Int { control.to_int() else panic("a control's name is a number") }
+
+Router is Devices {
+  fn read(self, control: Str) -> Devices.read {
+    if not @is_rolling_back { return :state("off") }
+    route = @routes[position(control)]
+    match route.reading {
+      :answers => {}
+      :lags => Sim.delay(1000)
+      :hangs => Sim.delay(60_000)
+      :panics => panic("a bug in a provider")
+    }
+
+    :state(if route.is_taken_over { "slate" } else { "on" })
+  }
+
+  fn set(edit self, control: Str, state: Str) -> Devices.set {
+    if state == "off" {
+      @sent.push(position(control))
+      Sim.delay(@routes[position(control)].set_time.ms())
+    }
+
+    :done
+  }
+}
+
+with salvo, Devices = Router {}, Log = FakeLog.new()
+
+// Turns each route on, and then has a take that's refused after a wait.
+fn play(routes: [Route], wait: Duration) -> Ending {
+  at = HouseTime { day: 0, timecode: Timecode(:fps_25, 10, 0, 0, 0) }
+  HouseClock.set(at)
+  Devices.routes = routes
+  salvo.with_schedule(:fps_25, (edit schedule) => {
+    var takes = List.filled_by(routes.size, index => change("{index}", "on"))
+    takes.push(Take {
+      name: "server",
+      run: () => {
+        Devices.is_rolling_back = true
+        _ = tasks.sleep(wait)
+        fail Fault.refused("no clip")
+      },
+      undo: _ => panic("it never succeeds"),
+    })
+
+    _ = schedule.add(Salvo { name: "salvo", at, window: 5, takes })
+    some(:fired(ending)) = schedule.fire_next()?.outcome else panic("the salvo is on time")
+    ending
+  })
+}
+
+type Interruption = deadline | cancel
+
+// The interruption comes either during the last take, or during the first undo.
+fn play_interrupted(routes: [Route]) -> Ending {
+  wait = each(1h, 9990ms)
+  match each(Interruption.all) {
+    :deadline => tasks.limit_waits(10s, () => play(routes, wait))
+    :cancel => tasks.cancel_when(() => play(routes, wait), () => _ = tasks.sleep(10s))
+  }
+}
+
+test "a read that hangs leaves time for the old state to be sent and confirmed" {
+  expect play_interrupted([Route { reading: :hangs, set_time: 3s }]) is :rolled_back(_)
+  expect Devices.sent == [0]
+}
+
+test "a read that's merely slow still protects an operator's change after an interruption" {
+  ending =
+    play_interrupted([Route { reading: :answers }, Route { reading: :lags, is_taken_over: true }])
+  expect ending is :needs_operator(_, [TakeFailure { name: "1 to on", fault: :refused(_) }])
+  expect Devices.sent == [0]
+}
+
+test "until its task is interrupted, a read has no limit" {
+  expect play([Route { reading: :hangs, is_taken_over: true }], 1s) is :needs_operator(_, [_])
+  expect Devices.sent.is_empty()
+}
+
+test "a read that panics doesn't keep the old state from being sent" {
+  sim.allow_panics(1)
+  expect play([Route { reading: :panics }], 1s) is :rolled_back(_)
+  expect Devices.sent == [0]
+}
+
+// Some neighboring routes that behave alike.
+data Bank { reads_hang: Bool, sets_hang: Bool, is_taken_over: Bool, size: BankSize }
+
+type BankSize = Int where 1 <= it <= 16
+type Banks = List<Bank> where it.size <= 5
+
+test "whatever hangs, each old state is sent unless its control is seen to have changed" (
+  banks: Banks,
+) {
+  routes = banks.flat_map(bank => List.filled(bank.size, Route {
+    reading: if bank.reads_hang { :hangs } else { :answers },
+    set_time: if bank.sets_hang { 1h } else { 0s },
+    is_taken_over: bank.is_taken_over,
+  }))
+
+  var sent = List<Int>(), failed = List<Text>()
+  for index, route in reverse routes {
+    is_seen = route.is_taken_over and route.reading is :answers
+    if not is_seen { sent.push(index) }
+    if is_seen or route.set_time > 0s { failed.push("{index} to on") }
+  }
+
+  ending = play_interrupted(routes)
+  expect Devices.sent == sent
+  match ending {
+    :committed => panic("the last take fails")
+    :rolled_back(_) => expect failed.is_empty()
+    :needs_operator(_, failed_undos) => expect failed_undos.map(undo => undo.name) == failed
+  }
+}
+
+test "a thousand reads that hang don't use up the time for sending" {
+  sim.set_max_delay(0ms)  // Or each set takes 2 ms, which is more than its share.
+  expect play_interrupted(List.filled(1000, Route { reading: :hangs })) is :rolled_back(_)
+  expect Devices.sent.size == 1000
+}
