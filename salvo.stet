@@ -37,8 +37,12 @@ pub data Salvo {
   fallback: Fallback? = none,
 }
 
-// The salvo that fires in place of one that has missed its window, however late that is.
-pub data Fallback { name: Text, takes: List<Take> }
+// The salvo that fires in place of one that has missed its window.
+pub data Fallback {
+  name: Text,
+  takes: List<Take>,
+  window: Size? = none,  // How many frames after the salvo's time it may start, if there's a limit.
+}
 
 // Refers to a salvo in the schedule that returned it. Salvos fire in the order of their ids, which
 // is by time, and then by when they were added.
