@@ -248,8 +248,12 @@ fn play(id: SalvoId, salvo: Salvo, now: HouseTime) -> Report {
   claim result.id == id and result.name == salvo.name
   claim result.frames_late == now.frame_count() - salvo.at.frame_count()
   claim (result.outcome is :fired(_)) == (result.frames_late <= salvo.window)
-  claim (result.outcome is :skipped)
-    == (result.frames_late > salvo.window and salvo.fallback is none)
+  claim (result.outcome is :skipped) == is_past_every_window(salvo, result.frames_late)
+
+  // Nothing goes on air for an item that's over.
+  claim before firing.fire(_) {
+    not is_past_every_window(salvo, now.frame_count() - salvo.at.frame_count())
+  }
 
   // It fires as itself within its window, as its fallback after that, or not at all.
   claim firing.fire.calls.size <= 1
@@ -281,4 +285,11 @@ fn play(id: SalvoId, salvo: Salvo, now: HouseTime) -> Report {
   }
 
   Report { id, name: salvo.name, frames_late, outcome }
+}
+
+spec fn is_past_every_window(salvo: Salvo, frames_late: Int) -> Bool {
+  match salvo.fallback {
+    none => frames_late > salvo.window
+    some(fallback) => fallback.window is some(window) and frames_late > max(salvo.window, window)
+  }
 }

@@ -8,10 +8,12 @@ import salvo/devices { Devices }
 // One of eight frames, with midnight in the middle.
 type Slot = Int where 0 <= it < 8
 type Window = Int where 0 <= it < 3
+type FallbackWindow = Int where 0 <= it < 6
 type Control = program | preview | locked
 type Controls = List<Control> where it.size <= 3
 
-data Plan { slot: Slot, window: Window, controls: Controls, fallback: Controls? }
+data Plan { slot: Slot, window: Window, controls: Controls, fallback: FallbackPlan? }
+data FallbackPlan { window: FallbackWindow?, controls: Controls }
 
 type Step = add(Plan) | cancel(u8) | fire_at(Slot) | fire_all_at(Slot)
 
@@ -28,7 +30,8 @@ fn Model.fire_next(edit self, now: Slot) -> (Int, Text)? {
     }
 
     fallback = plan.fallback else return (number, "skipped")
-    return (number, "fell back, {@fire(fallback, "f{number}")}")
+    if fallback.window is some(window) and now > slot + window { return (number, "skipped") }
+    return (number, "fell back, {@fire(fallback.controls, "f{number}")}")
   }
 
   none
@@ -73,9 +76,9 @@ fn build(plan: Plan, number: Int) -> Salvo {
     takes: plan.controls.map(control => devices.change(control.name, "s{number}")),
   }
 
-  if plan.fallback is some(controls) {
-    takes = controls.map(control => devices.change(control.name, "f{number}"))
-    built.fallback = Fallback { name: "f{number}", takes }
+  if plan.fallback is some(fallback) {
+    takes = fallback.controls.map(control => devices.change(control.name, "f{number}"))
+    built.fallback = Fallback { name: "f{number}", takes, window: fallback.window }
   }
 
   built
