@@ -5,7 +5,6 @@
 - **What should happen to a salvo when other code panics in the same unit of work?** The runtime stops it where it is, with no undos and no report, and its schedule's waiting salvos aren't logged. A cleanup can't hold a handler, so the package can't roll it back, and the program has to give each schedule its own `tasks.isolated`. The alternative is to save what each take replaced, so that it can be restored afterward.
 - **Should an id from another schedule be refused?** It isn't. Two schedules that are filled alike give out equal ids, so `cancel` on the wrong one withdraws that one's salvo. The alternative is for each schedule to have an identity that its ids carry.
 - **Which day does a timecode mean?** A timecode repeats every 24 hours, so at 23:59 a salvo for 00:00:10:00 would look almost a day late, and its fallback would go on air early. Each salvo and each clock reading therefore has a day number as well.
-- **Does a fallback have a window of its own?** The spec gives it none, so it runs however late it is. After a long stall, the fallback of every missed salvo runs, oldest first, and that can take long enough for a salvo that was on time to be skipped. The alternative is a second window, after which the fallback is skipped too.
 - **Does a failed take bring on the fallback?** It doesn't, since a salvo fires as itself or as its fallback and never as both.
 - **What if an undo fails?** Nothing can then take that take off air. The other undos still run, and the report names the takes that an operator has to check.
 - **Which undos get the time after a cancel or a deadline?** A package only has 5 seconds then. Sharing them out (see Other rules) lets the working devices be restored when another one hangs, but can give up on an undo that's merely slow. When hundreds hang, a share is too short for the timers, and the earliest takes' undos may not be sent. When thousands do, the runtime can stop the caller's unit of work before it gets a report. The alternative is for the program to call `fire_next` inside `tasks.uncanceled`, and so wait as long as it chooses.
@@ -18,9 +17,10 @@
 5. When a take fails, the takes before it are undone, newest first, and no later take runs.
 6. No salvo goes missing silently. One that's skipped is logged, and so are those still waiting when `with_schedule` returns or fails.
 7. An undo never overwrites a control that it has found changed, and the operator is always told. Every other earlier take is still undone, newest first.
+8. A fallback never starts after its own window, and a salvo that's skipped for that is logged.
 
 ## Other rules
-- A window is counted in real frames and includes its last one. It limits when a salvo starts, and not how long its takes last.
+- A window, whether a salvo's or its fallback's, is counted in real frames and includes its last one. It limits when a salvo starts, and not how long its takes last.
 - Salvos with the same time fire in the order that they were added, one after the other. The clock is read again for each, so a slow take can make the next salvo late.
 - A salvo that's added after its time is treated as late, and isn't refused.
 - The clock is believed when it jumps. A jump back never brings back a salvo, and a jump forward makes the salvos that it passes late.

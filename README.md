@@ -1,5 +1,5 @@
 # salvo
-A Stet package that fires salvos of broadcast takes on exact timecodes. A salvo that has missed its lateness window gives way to its fallback, or is skipped and logged. If a take fails, the takes before it are undone in reverse order.
+A Stet package that fires salvos of broadcast takes on exact timecodes. A salvo that has missed its lateness window gives way to its fallback, or is skipped and logged if it has none or that's too late as well. If a take fails, the takes before it are undone in reverse order.
 
 Add it with `stet add DIR studio/salvo`, and put `may use tasks, Log, Clock` below its entry in package.stet. Only the fake house clock uses `Clock`.
 
@@ -19,7 +19,8 @@ fn play_news() {
       at: at("18:00:00;00"),
       window: 5,  // Frames.
       takes: [change("program", "remote"), change("logo", "on")],
-      fallback: Fallback { name: "slate", takes: [change("program", "slate")] },
+      // Without a window, a long stall would put the slate on air after the report was over.
+      fallback: Fallback { name: "slate", window: 150, takes: [change("program", "slate")] },
     })
 
     while schedule.next_time() is not none {
@@ -37,6 +38,8 @@ fn show(report: Report) {
   }
 }
 ```
+
+**Give each fallback a window.** One that has none fires however late it is, so after a stall the fallbacks of items that are over flash on air one after another, and can make a salvo that was on time miss its own window. Both windows are counted from the salvo's timecode. A fallback's never shortens the salvo's, so it has to be the longer one for the fallback to fire at all.
 
 Your program provides two ports around `with_schedule`: `salvo.HouseClock`, which gives the day and timecode, and `devices.Devices`, which reads and sets named controls. demo/main.stet provides both, and `stet run demo/main.stet` plays it. Takes run as tasks, so a provider that changes its own state has to be a `shared type`.
 
@@ -85,7 +88,7 @@ test "a locked logo takes the live report off air again" with salvo, devices {
 **The schedule**
 - No salvo or fallback fires before the clock's latest reading has reached its day and timecode.
 - A salvo is dealt with at most once, and never after it's canceled.
-- A salvo is played exactly as it was stored. Within its window its own takes are fired, and after that its fallback's. One that's late and has no fallback runs nothing, and a line is logged. The report says which of these happened.
+- A salvo is played exactly as it was stored. Within its window its own takes are fired, and after that its fallback's, unless it's past the fallback's window too. Then, or if it's late and has no fallback, it runs nothing, and a line is logged. The report says which of these happened.
 - If the clock gives a reading at the schedule's rate and a salvo is due, the earliest one is dealt with, and the others stay as they were. Of those that tie, it's the one that was added first.
 - `next_time` is the time of the earliest salvo that's waiting, and is none only if there isn't one.
 - When `with_schedule` returns or fails with salvos still waiting, a line is logged.

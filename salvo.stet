@@ -44,6 +44,11 @@ pub data Fallback {
   window: Size? = none,  // How many frames after the salvo's time it may start, if there's a limit.
 }
 
+fn Fallback.may_start(self, frames_late: Int) -> Bool {
+  window = @window else return true
+  frames_late <= window
+}
+
 // Refers to a salvo in the schedule that returned it. Salvos fire in the order of their ids, which
 // is by time, and then by when they were added.
 pub type SalvoId { frame: Int, number: Size }
@@ -275,7 +280,7 @@ fn play(id: SalvoId, salvo: Salvo, now: HouseTime) -> Report {
   frames_late = now.frame_count() - salvo.at.frame_count()
   outcome: Outcome = if frames_late <= salvo.window {
     :fired(firing.fire(salvo.takes))
-  } else if salvo.fallback is some(fallback) {
+  } else if salvo.fallback is some(fallback) and fallback.may_start(frames_late) {
     :fell_back(fallback.name, firing.fire(fallback.takes))
   } else {
     Log.line(
