@@ -3,7 +3,6 @@
 ## Open questions about the spec
 - **When a salvo changes one control twice, should one undo's finding hold for the other?** It doesn't, since each change is judged by its own read. Say that a salvo sets program to remote and then to ads, and the undo of ads finds it changed. The undo of remote still sends the old state if program now shows remote, or can no longer be read. The salvo needs an operator either way. The alternative is to leave a control alone for the rest of a rollback once it's been found changed.
 - **What should happen to a salvo when other code panics in the same unit of work?** The runtime stops it where it is, with no undos and no report, and its schedule's waiting salvos aren't logged. A cleanup can't hold a handler, so the package can't roll it back, and the program has to give each schedule its own `tasks.isolated`. The alternative is to save what each take replaced, so that it can be restored afterward.
-- **Should an id from another schedule be refused?** It isn't. Two schedules that are filled alike give out equal ids, so `cancel` on the wrong one withdraws that one's salvo. The alternative is for each schedule to have an identity that its ids carry.
 - **Which day does a timecode mean?** A timecode repeats every 24 hours, so at 23:59 a salvo for 00:00:10:00 would look almost a day late, and its fallback would go on air early. Each salvo and each clock reading therefore has a day number as well.
 - **Does a failed take bring on the fallback?** It doesn't, since a salvo fires as itself or as its fallback and never as both.
 - **What if an undo fails?** Nothing can then take that take off air. The other undos still run, and the report names the takes that an operator has to check.
@@ -18,6 +17,7 @@
 6. No salvo goes missing silently. One that's skipped is logged, and so are those still waiting when `with_schedule` returns or fails.
 7. An undo never overwrites a control that it has found changed, and the operator is always told. Every other earlier take is still undone, newest first.
 8. A fallback never starts after its own window, and a salvo that's skipped for that is logged.
+9. An id only ever refers to the salvo that it was given out for, whichever schedule it's given to.
 
 ## Other rules
 - A window, whether a salvo's or its fallback's, is counted in real frames and includes its last one. It limits when a salvo starts, and not how long its takes last.

@@ -45,7 +45,7 @@ Your program provides two ports around `with_schedule`: `salvo.HouseClock`, whic
 
 | Call | What it does |
 |-|-|
-| `schedule.add(salvo)` | Stores a salvo, and returns its id for this schedule's `has` and `cancel`. |
+| `schedule.add(salvo)` | Stores a salvo, and returns its id for this schedule's `has` and `cancel`. Any other schedule returns false for that id, and ids from different schedules are never equal. |
 | `schedule.fire_next()` | Reads the clock, and deals with the earliest salvo that's due. Call it until it returns none, at least once a frame. |
 | `schedule.next_time()` | Returns the time of the earliest salvo that's waiting. |
 | `devices.change(control, state)` | Makes a take whose undo restores the state that it replaced, unless the control has been changed again. |
@@ -88,6 +88,7 @@ test "a locked logo takes the live report off air again" with salvo, devices {
 **The schedule**
 - No salvo or fallback fires before the clock's latest reading has reached its day and timecode.
 - A salvo is dealt with at most once, and never after it's canceled.
+- A schedule never gives out an id twice, and only holds ids that carry its own identity. That no two schedules have the same identity is only tested.
 - A salvo is played exactly as it was stored. Within its window its own takes are fired, and after that its fallback's, unless it's past the fallback's window too. Then, or if it's late and has no fallback, it runs nothing, and a line is logged. The report says which of these happened.
 - If the clock gives a reading at the schedule's rate and a salvo is due, the earliest one is dealt with, and the others stay as they were. Of those that tie, it's the one that was added first.
 - `next_time` is the time of the earliest salvo that's waiting, and is none only if there isn't one.

@@ -49,9 +49,9 @@ fn Fallback.may_start(self, frames_late: Int) -> Bool {
   frames_late <= window
 }
 
-// Refers to a salvo in the schedule that returned it. Salvos fire in the order of their ids, which
-// is by time, and then by when they were added.
-pub type SalvoId { frame: Int, number: Size }
+// Refers to a salvo in the schedule that returned it, and to nothing in any other. A schedule's
+// salvos fire in the order of their ids, which is by time, and then by when they were added.
+pub type SalvoId { frame: Int, number: Size, schedule: Int }
 
 SalvoId is Equal, Ordered
 
@@ -83,6 +83,7 @@ ClockError is Shown {
 // A copy would fire each of the salvos again, and dropping it would lose them without a word.
 pub unique type Schedule {
   pub readonly rate: Rate,
+  identity: Int,
   waiting: SortedMap<SalvoId, Salvo>,
   added: Size,
 } must finish
@@ -91,7 +92,10 @@ pub unique type Schedule {
     entry.value.at.timecode.rate == @rate
       and entry.key.frame == entry.value.at.frame_count()
       and entry.key.number < @added
+      and entry.key.schedule == @identity
   }
+
+  claim every pub method { @identity == old @identity }
 
   // A salvo that has left the schedule never comes back.
   claim every pub method {
@@ -101,7 +105,9 @@ pub unique type Schedule {
   }
 
 // Whether the salvo has been fired, skipped or canceled.
-spec fn Schedule.is_over(self, id: SalvoId) -> Bool { id.number < @added and not @has(id) }
+spec fn Schedule.is_over(self, id: SalvoId) -> Bool {
+  id.schedule == @identity and id.number < @added and not @has(id)
+}
 
 // Whether the same salvos are waiting in both, leaving aside the one with this id.
 spec fn others_still_wait(before: Schedule, after: Schedule, id: SalvoId) -> Bool {
@@ -114,11 +120,12 @@ spec fn others_still_wait(before: Schedule, after: Schedule, id: SalvoId) -> Boo
 // still waiting then are dropped and logged. The ports that takes use have to be provided around
 // this call.
 pub fn with_schedule<R: Owned, E>(rate: Rate, work: scope fn(edit Schedule) -> R fails E) -> R
-    fails E uses Log {
+    fails E uses Log, tasks {
   claim Schedule.close called
 
+  identity = new_identity()
   runs.keeping(() => {
-    var schedule = Schedule { rate, waiting: SortedMap.new(), added: 0 }
+    var schedule = Schedule { rate, identity, waiting: SortedMap.new(), added: 0 }
     result = work(edit schedule) catch failure {
       schedule.close()
       fail failure
@@ -127,6 +134,12 @@ pub fn with_schedule<R: Owned, E>(rate: Rate, work: scope fn(edit Schedule) -> R
     schedule.close()
     result
   })
+}
+
+// Returns a number that no other call does, since a run's number is a fresh key from the runtime.
+// A `tasks.Notify` is one too, but ids that held one couldn't be ordered.
+fn new_identity() -> Int {
+  runs.scope(() => runs.start(() => {}).number)
 }
 
 // One line says which salvos are lost, since they're the earliest and all that follow it.
@@ -160,13 +173,13 @@ pub fn Schedule.add(edit self, take salvo: Salvo) -> SalvoId fails WrongRate {
   }
 
   @check_rate(salvo.at)
-  id = SalvoId { frame: salvo.at.frame_count(), number: @added }
+  id = SalvoId { frame: salvo.at.frame_count(), number: @added, schedule: @identity }
   _ = @waiting.put(id, salvo)
   @added += 1
   id
 }
 
-// Withdraws a salvo along with its fallback. Returns false if it wasn't waiting.
+// Withdraws a salvo along with its fallback. Returns false if it wasn't waiting here.
 pub fn Schedule.cancel(edit self, id: SalvoId) -> Bool {
   claim result == (old self).has(id) and not @has(id) and others_still_wait(old self, self, id)
 
