@@ -2,11 +2,6 @@
 
 ## Open questions about the spec
 - **When a salvo changes one control twice, should one undo's finding hold for the other?** It doesn't, since each change is judged by its own read. Say that a salvo sets program to remote and then to ads, and the undo of ads finds it changed. The undo of remote still sends the old state if program now shows remote, or can no longer be read. The salvo needs an operator either way. The alternative is to leave a control alone for the rest of a rollback once it's been found changed.
-- **What should happen to a salvo when other code panics in the same unit of work?** The runtime stops it where it is, with no undos and no report, and its schedule's waiting salvos aren't logged. A cleanup can't hold a handler, so the package can't roll it back, and the program has to give each schedule its own `tasks.isolated`. The alternative is to save what each take replaced, so that it can be restored afterward.
-- **Which day does a timecode mean?** A timecode repeats every 24 hours, so at 23:59 a salvo for 00:00:10:00 would look almost a day late, and its fallback would go on air early. Each salvo and each clock reading therefore has a day number as well.
-- **Does a failed take bring on the fallback?** It doesn't, since a salvo fires as itself or as its fallback and never as both.
-- **What if an undo fails?** Nothing can then take that take off air. The other undos still run, and the report names the takes that an operator has to check.
-- **Which undos get the time after a cancel or a deadline?** A package only has 5 seconds then. Sharing them out (see Other rules) lets the working devices be restored when another one hangs, but can give up on an undo that's merely slow. When hundreds hang, a share is too short for the timers, and the earliest takes' undos may not be sent. When thousands do, the runtime can stop the caller's unit of work before it gets a report. The alternative is for the program to call `fire_next` inside `tasks.uncanceled`, and so wait as long as it chooses.
 
 ## Rules that must always hold
 1. A timecode that's turned into a frame count and back is the same timecode, at drop-frame rates too.
@@ -15,20 +10,24 @@
 4. A salvo that has missed its window never fires as itself, and one that's within its window does.
 5. When a take fails, the takes before it are undone, newest first, and no later take runs.
 6. No salvo goes missing silently. One that's skipped is logged, and so are those still waiting when `with_schedule` returns or fails.
-7. An undo never overwrites a control that it has found changed, and the operator is always told. Every other earlier take is still undone, newest first.
+7. A rollback never overwrites a control that it has found changed, and always tells the operator. Every other earlier take is still undone, newest first. The open question above is about the one case where those two clash.
 8. A fallback never starts after its own window, and a salvo that's skipped for that is logged.
 9. An id only ever refers to the salvo that it was given out for, whichever schedule it's given to.
 
 ## Other rules
+- Each salvo and each clock reading has a day number as well as a timecode. Otherwise, at 23:59 a salvo for 00:00:10:00 would look almost a day late.
 - A window, whether a salvo's or its fallback's, is counted in real frames and includes its last one. It limits when a salvo starts, and not how long its takes last.
 - Salvos with the same time fire in the order that they were added, one after the other. The clock is read again for each, so a slow take can make the next salvo late.
 - A salvo that's added after its time is treated as late, and isn't refused.
 - The clock is believed when it jumps. A jump back never brings back a salvo, and a jump forward makes the salvos that it passes late.
 - A schedule has one rate, and refuses a salvo or a clock reading at any other. While the clock has no signal or the wrong rate, `fire_next` fails and every salvo goes on waiting.
 - A drop-frame timecode may be written with colons or semicolons. At any other rate a semicolon is refused.
+- A take that fails doesn't bring on the fallback.
+- An undo that fails doesn't stop the others. The salvo needs an operator, and the report names the takes to check.
+- A program has to isolate each schedule from other code's panics. One in the same unit of work stops a salvo where it is, with no undos and no report, and the waiting salvos aren't logged.
 - A take that fails isn't undone by the rollback. If `devices.change` gets no answer, it tries to set the old state back, and the salvo needs an operator either way.
 - A take or an undo that returns as usual after a cancel or a deadline has cut one of its waits short counts as failed, and needs an operator, since it may be half done.
-- Undos still run after their task is canceled or passes its deadline, and then have 5 seconds in all. So that a device that hangs can't use them up, an undo is given up on after its share, and reported as failed. That's half of the time that's left, until less than 2 seconds are. From then on it's an equal part for each undo that remains, and the last always has all that's left. `devices.change` has half for setting an old state back. A handler or a provider that waits inside its own `as_cleanup` can't be given up on, and can use all of the time.
+- Undos still run after their task is canceled or passes its deadline, and then share 5 seconds, unless the program allows longer. So that a device that hangs can't use them up, an undo is given up on after its share, and reported as failed. That's half of the time that's left, until less than 2 seconds are. From then on it's an equal part for each undo that remains, and the last always has all that's left. `devices.change` has half for setting an old state back. A handler or a provider that waits inside its own `as_cleanup` can't be given up on, and can use all of the time. When hundreds of undos hang, a share is too short for the timers, and the earliest takes' undos may not be sent. When thousands do, the runtime can stop the caller's unit of work before it gets a report.
 - After a cancel or a deadline, the read before an undo may use about half of that undo's share, or a quarter for the last undo. It isn't waited for at all if that's under 5 ms. A read that takes longer, or panics, counts as unanswered, so the old state is sent.
 - Only skips and dropped salvos are logged. The dropped ones share a line, which names the earliest and counts the rest. Everything else is in the report that `fire_next` returns.
 - A schedule lives in memory. A program that restarts has to remember which salvos it shouldn't add again.

@@ -62,6 +62,8 @@ For a rollback to work, your program has to see to these:
 - A schedule that runs beside other tasks has its own `tasks.isolated` around `with_schedule`. Otherwise a panic in one of them stops the salvo midway.
 - Handlers and providers have their own time limits, and don't wait inside `as_cleanup`. The package only limits an undo after a cancel or a deadline, and can't limit one that's in a cleanup of its own.
 
+After a cancel or a deadline, a salvo's undos share 5 seconds, and one that overruns its share is reported as failed. To allow longer, write `tasks.uncanceled(30s, () => schedule.fire_next())`. The salvo then carries on through a cancel or an outer deadline, with 30 seconds for its takes and undos before those 5 begin. Have your loop test `tasks.is_canceled()`, since that call no longer fails when it's interrupted from outside.
+
 ## Testing your automation
 `with salvo, devices` gives a test a fake house clock and fake devices. The clock runs in simulated time once it's `set`, and can `lose_signal`. A control can work, be slow, refuse or go silent.
 
@@ -98,7 +100,7 @@ test "a locked logo takes the live report off air again" with salvo, devices {
 - Takes are started in order, and none after one has failed. Each earlier take's undo is then started once, newest first, with what that take returned.
 - The ending is `:committed` exactly when every take succeeded, and `:rolled_back` exactly when one was refused and no undo failed. It names the take that failed, and every undo that did.
 - After a cancel or a deadline, the time that's worked out for an undo leaves each later one an equal part of the last second, or of what's left of it. Counting those later ones, and holding the undo to its time, are only tested.
-- The code behind `devices.change` never sets a control whose state it couldn't read, and sends only the new state and then, if that went unanswered, the old one. It only succeeds if the device confirmed it, and is only refused if nothing was sent or the device refused it.
+- The code that makes a `devices.change` never sets a control whose state it couldn't read, and sends only the new state and then, if that went unanswered, the old one. It only succeeds if the device confirmed it, and is only refused if nothing was sent or the device refused it.
 - Its undo tries to read the control first. If the answer is another state, it sends nothing and fails. Otherwise, or if the read is stopped by a panic or a limit, it sends the old state once, and succeeds exactly when the device confirms that.
 
 The proofs suppose that your handlers don't themselves fire salvos, and that a panic or a limit elsewhere doesn't stop the call midway. They can't know that your clock is right, that a device tells the truth, or that your undo really undoes its take. The rates are proved against a second description of the standard, in timecode.stet.
@@ -106,7 +108,7 @@ The proofs suppose that your handlers don't themselves fire salvos, and that a p
 ## What's only tested
 - The last step to a handler: that starting a take calls its `run` and starting an undo calls its `undo`, that their results, faults and panics are passed back, that one which is cut short counts as failed, and that `devices.change` joins its code to those two correctly. Generated schedules are also compared with a plain model.
 - That undos, and setting back an unanswered change, still reach their devices after a cancel or a deadline, and that devices that hang leave time for the others, in salvos of up to 80 takes.
-- That a read which hangs after a cancel or a deadline leaves time to send the old state, and that the reason for a failed undo gives the state that was found.
+- That `tasks.uncanceled` allows a rollback longer, that a read which hangs after a cancel or a deadline leaves time to send the old state, and that the reason for a failed undo gives the state that was found.
 - That the air matches the reports when an operator or a second schedule changes a salvo's controls, and when several schedules run at once on separate controls while calls are lost or delayed.
 - Showing timecodes and endings as text, which error a bad timecode gets, and what the log's lines say.
 - The fakes, and a whole day at 29.97 drop-frame with a salvo on every second, which takes under a second and about 40 MB.

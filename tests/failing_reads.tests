@@ -99,6 +99,12 @@ test "a read that panics doesn't keep the old state from being sent" {
   expect Devices.sent == [0]
 }
 
+test "a program can allow a rollback longer than the 5 seconds after an interruption" {
+  routes = List.filled(3, Route { reading: :lags, set_time: 4s })
+  ending = tasks.limit_waits(1s, () => tasks.uncanceled(30s, () => play(routes, 2s)))
+  expect ending is :rolled_back(_) and Devices.sent == [2, 1, 0]
+}
+
 // Some neighboring routes that behave alike.
 data Bank { reads_hang: Bool, sets_hang: Bool, is_taken_over: Bool, size: BankSize }
 
