@@ -1,18 +1,21 @@
 # Notes
 
 ## Open questions about the spec
-- **When a salvo changes one control twice, should one undo's finding hold for the other?** It doesn't, since each change is judged by its own read. Say that a salvo sets program to remote and then to ads, and the undo of ads finds it changed. The undo of remote still sends the old state if program now shows remote, or can no longer be read. The salvo needs an operator either way. The alternative is to leave a control alone for the rest of a rollback once it's been found changed.
+- **Does a hard out stay reached if the clock then jumps back before it?** It doesn't. Like a window, it goes by the latest reading, so salvos that haven't been skipped yet wait again, and can fire. The alternative is to remember that it was reached, and then one bad reading would cost a block all of its salvos.
 
 ## Rules that must always hold
 1. A timecode that's turned into a frame count and back is the same timecode, at drop-frame rates too.
 2. No salvo fires twice. It fires as itself, as its fallback or not at all.
-3. Nothing goes on air before its timecode, even around midnight.
-4. A salvo that has missed its window never fires as itself, and one that's within its window does.
-5. When a take fails, the takes before it are undone, newest first, and no later take runs.
-6. No salvo goes missing silently. One that's skipped is logged, and so are those still waiting when `with_schedule` returns or fails.
-7. A rollback never overwrites a control that it has found changed, and always tells the operator. Every other earlier take is still undone, newest first. The open question above is about the one case where those two clash.
+3. Nothing goes on air before its current time, even around midnight.
+4. A salvo that has missed its window never fires as itself, and one that's within its window does, unless rule 10 stops it.
+5. When a take fails, the takes before it are undone, newest first, unless rule 7 stops that, and no later take runs.
+6. No salvo goes missing silently. One that's skipped is logged, and so are those still waiting, held or not, when `with_schedule` returns or fails.
+7. A rollback never overwrites a control that it has found changed, without exception, and always tells the operator. The salvo's earlier changes of that control count as failed undos too. Every other earlier take is still undone, newest first.
 8. A fallback never starts after its own window, and a salvo that's skipped for that is logged.
-9. An id only ever refers to the salvo that it was given out for, whichever schedule it's given to.
+9. An id only ever refers to the salvo that it was given out for, whichever schedule it's given to and however the salvo is moved.
+10. Nothing of a block starts while it's held, or once the clock has reached its hard out.
+11. Moving or releasing a block keeps its salvos' order and spacing, and never loses or repeats one. No other salvo moves, and nor does the hard out.
+12. A call on a block that's refused changes nothing.
 
 ## Other rules
 - Each salvo and each clock reading has a day number as well as a timecode. Otherwise, at 23:59 a salvo for 00:00:10:00 would look almost a day late.
@@ -21,13 +24,18 @@
 - A salvo that's added after its time is treated as late, and isn't refused.
 - The clock is believed when it jumps. A jump back never brings back a salvo, and a jump forward makes the salvos that it passes late.
 - A schedule has one rate, and refuses a salvo or a clock reading at any other. While the clock has no signal or the wrong rate, `fire_next` fails and every salvo goes on waiting.
+- Any text names a block, even an empty one, and names are compared exactly. Each schedule has its own blocks.
+- A hold or a hard out only keeps a salvo from starting. One that has started runs to its end.
+- A block that's held and empty can be released, but holding it again is refused, as for any empty block. Clearing a hard out is never refused.
+- A move or a release is only refused for its range if a waiting salvo would leave the days that can be numbered. Either may put salvos past the hard out, and a hard out may be set in the past.
 - A drop-frame timecode may be written with colons or semicolons. At any other rate a semicolon is refused.
 - A take that fails doesn't bring on the fallback.
 - An undo that fails doesn't stop the others. The salvo needs an operator, and the report names the takes to check.
+- Once a control has been found changed, the undos of the salvo's earlier changes of it don't read it again, and fail with the same reason. A device that refuses an undo or doesn't answer hasn't been found changed.
 - A program has to isolate each schedule from other code's panics. One in the same unit of work stops a salvo where it is, with no undos and no report, and the waiting salvos aren't logged.
 - A take that fails isn't undone by the rollback. If `devices.change` gets no answer, it tries to set the old state back, and the salvo needs an operator either way.
 - A take or an undo that returns as usual after a cancel or a deadline has cut one of its waits short counts as failed, and needs an operator, since it may be half done.
 - Undos still run after their task is canceled or passes its deadline, and then share 5 seconds, unless the program allows longer. So that a device that hangs can't use them up, an undo is given up on after its share, and reported as failed. That's half of the time that's left, until less than 2 seconds are. From then on it's an equal part for each undo that remains, and the last always has all that's left. `devices.change` has half for setting an old state back. A handler or a provider that waits inside its own `as_cleanup` can't be given up on, and can use all of the time. When hundreds of undos hang, a share is too short for the timers, and the earliest takes' undos may not be sent. When thousands do, the runtime can stop the caller's unit of work before it gets a report.
 - After a cancel or a deadline, the read before an undo may use about half of that undo's share, or a quarter for the last undo. It isn't waited for at all if that's under 5 ms. A read that takes longer, or panics, counts as unanswered, so the old state is sent.
-- Only skips and dropped salvos are logged. The dropped ones share a line, which names the earliest and counts the rest. Everything else is in the report that `fire_next` returns.
+- Only skips and dropped salvos are logged. The dropped ones share a line, which names the earliest by its current time and counts the rest. Everything else is in the report that `fire_next` returns.
 - A schedule lives in memory. A program that restarts has to remember which salvos it shouldn't add again.
