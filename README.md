@@ -55,7 +55,7 @@ Your program provides two ports around `with_schedule`: `salvo.HouseClock`, whic
 
 A salvo or a fallback that fires has one of three endings. `:committed` means that every take is on air, and `:rolled_back` that none is. `:needs_operator` names the takes that may have been left on air, because one went unanswered, was cut short or panicked, or an undo failed. **Raise an alarm for that one.**
 
-Before a `devices.change` is undone, its control is read. If it shows any state but the one that the change set, nothing is sent, and the undo fails with a reason that gives that state. If it can't be read, the old state is sent. Someone else's change can't be seen if it's to the same state, or if it comes between the read and the undo. Each undo goes by its own read, even when a salvo changes one control twice.
+Before a `devices.change` is undone, its control is read. If it shows any state but the one that the change set, nothing is sent, and the undo fails with a reason that gives that state. If it can't be read, the old state is sent. Someone else's change can't be seen if it's to the same state, or if it comes between the read and the undo. Once a control has been found changed, it's sent nothing more, and the salvo's earlier changes of it count as failed undos too. The rollback knows those by their `control`, so to adapt a change, write `Take { ..change(…), name: "fade" }`. If you replace its `undo`, call the old one and pass its fault on.
 
 For a rollback to work, your program has to see to these:
 - A `Devices` provider reads a state back just as it was set. One that's sent "remote" and reads back "REMOTE" makes the control look changed, so the take stays on air.
@@ -97,11 +97,11 @@ test "a locked logo takes the live report off air again" with salvo, devices {
 - When `with_schedule` returns or fails with salvos still waiting, a line is logged.
 
 **Takes**
-- Takes are started in order, and none after one has failed. Each earlier take's undo is then started once, newest first, with what that take returned.
+- Takes are started in order, and none after one has failed. Each earlier take's undo is then started once, newest first, with what that take returned, unless a newer undo has found its control changed. Then it isn't started, and counts as failed.
 - The ending is `:committed` exactly when every take succeeded, and `:rolled_back` exactly when one was refused and no undo failed. It names the take that failed, and every undo that did.
 - After a cancel or a deadline, the time that's worked out for an undo leaves each later one an equal part of the last second, or of what's left of it. Counting those later ones, and holding the undo to its time, are only tested.
 - The code that makes a `devices.change` never sets a control whose state it couldn't read, and sends only the new state and then, if that went unanswered, the old one. It only succeeds if the device confirmed it, and is only refused if nothing was sent or the device refused it.
-- Its undo tries to read the control first. If the answer is another state, it sends nothing and fails. Otherwise, or if the read is stopped by a panic or a limit, it sends the old state once, and succeeds exactly when the device confirms that.
+- Its undo tries to read the control first. If the answer is another state, it sends nothing, and fails in the way that tells the rollback so. Otherwise, or if the read is stopped by a panic or a limit, it sends the old state once, and succeeds exactly when the device confirms that.
 
 The proofs suppose that your handlers don't themselves fire salvos, and that a panic or a limit elsewhere doesn't stop the call midway. They can't know that your clock is right, that a device tells the truth, or that your undo really undoes its take. The rates are proved against a second description of the standard, in timecode.stet.
 

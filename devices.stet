@@ -7,6 +7,7 @@ must only panic explicitly
 
 import tasks
 import ./cleanup_time
+import ./firing
 import ./salvo { Fault, Take }
 
 // The claims on these two cover all that's sent to a device.
@@ -26,6 +27,7 @@ pub fn change(control: Str, state: Str) -> Take uses Devices, tasks {
     name: "{control} to {state}",
     run: () => exchange(control, state),
     undo: replaced => restore(control, state, replaced),
+    control,
   }
 }
 
@@ -86,11 +88,12 @@ fn restore(control: Str, state: Str, replaced: Str) fails Fault {
   claim Devices.set.calls.size == if has_seen_other(state) { 0 } else { 1 }
   claim succeeds == (Devices.set returned :done)
 
+  // The rollback learns of what it saw, and so withholds the control's earlier undos.
+  claim if has_seen_other(state) { fails fault and firing.is_found_changed(fault) }
+
   // A read that panics is one more way that a control can't be read.
   seen = look_at(control) catch tasks.StopReport(_) { none }
-  if seen is some(found) and found != state {
-    fail :refused("it has since been changed to {found}")
-  }
+  if seen is some(found) and found != state { fail firing.found_changed(found) }
 
   set(control, replaced)
 }

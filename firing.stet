@@ -17,9 +17,29 @@ Fault is Shown {
   }
 }
 
+// A case of its own would break the programs that match on a Fault, so this one is known by how its
+// reason starts.
+const changed_reason = "it has since been changed to "
+
+// What an undo fails with when it finds that someone else has changed its control.
+pub fn found_changed(state: Str) -> Fault {
+  claim is_found_changed(result)
+
+  :refused(changed_reason + state)
+}
+
+pub fn is_found_changed(fault: Fault) -> Bool {
+  fault is :refused(reason) and reason.starts_with(changed_reason)
+}
+
 // One routing change, graphics cue or device command. `run` returns whatever `undo` will need,
 // such as the source that it replaced, since that isn't known until the take happens.
-pub data Take { name: Text, run: later fn() -> Text fails Fault, undo: later fn(Str) fails Fault }
+pub data Take {
+  name: Text,
+  run: later fn() -> Text fails Fault,
+  undo: later fn(Str) fails Fault,
+  control: Text? = none,  // What it sets. It isn't undone once a rollback has found that changed.
+}
 
 pub data TakeFailure { name: Text, fault: Fault }
 
@@ -56,11 +76,16 @@ pub fn fire(takes: [Take]) -> Ending {
   }
 
   // Nothing is undone until a take has failed. The takes before it then are, newest first.
-  claim before undo_take(list, index, replaced) {
+  claim before undo_take(list, index, replaced, _) {
     run_take failed
       and identical(list, takes)
       and index == run_take.calls.size - 2 - undo_take.calls.size
       and run_take(index: index) returned replaced
+  }
+
+  // An undo is withheld exactly when a newer one has found its control changed.
+  claim before undo_take(_, index, _, finding) {
+    (finding is not none) == is_known_to_have_changed(takes, takes[index].control)
   }
 
   // A salvo is never left half fired.
@@ -80,7 +105,7 @@ pub fn fire(takes: [Take]) -> Ending {
       and cause == TakeFailure { name: takes[index].name, fault }
   }
 
-  claim every undo_take(_, index, _) failed fault {
+  claim every undo_take(_, index, _, _) failed fault {
     result is :needs_operator(_, failed_undos)
       and failed_undos.has(TakeFailure { name: takes[index].name, fault })
   }
@@ -97,6 +122,12 @@ pub fn fire(takes: [Take]) -> Ending {
   firing.commit()
 }
 
+spec fn is_known_to_have_changed(takes: [Take], control: Text?) -> Bool {
+  control is not none and any undo_take(_, index, _, _) failed fault {
+    takes.get(index)?.control == control and is_found_changed(fault)
+  }
+}
+
 fn Firing.commit(take self) -> Ending {
   Firing { .. } = take self
   :committed
@@ -107,14 +138,18 @@ fn Firing.roll_back(take self, takes: [Take], take cause: TakeFailure) -> Ending
   require @replaced.size <= takes.size
 
   Firing { replaced } = take self
-  var failed_undos = List<TakeFailure>()
+  var failed_undos = List<TakeFailure>(), findings = Map<Text?, Fault>()
   for index in reverse 0..replaced.size {
     invariant undo_take.calls.size == replaced.size - index
-    invariant every undo_take(_, undone, _) failed fault {
+    invariant every undo_take(_, undone, _, _) failed fault {
       0 <= undone < takes.size and failed_undos.has(TakeFailure { name: takes[undone].name, fault })
     }
 
-    undo_take(takes, index, replaced[index]) catch fault {
+    invariant every name: Text? { findings.has(name) == is_known_to_have_changed(takes, name) }
+
+    control = takes[index].control
+    undo_take(takes, index, replaced[index], findings.get(control)) catch fault {
+      if control is not none and is_found_changed(fault) { findings[control] = fault }
       failed_undos.push(TakeFailure { name: takes[index].name, fault })
     }
   }
@@ -134,14 +169,20 @@ fn run_take(takes: [Take], index: Int) -> Text fails Fault {
 }
 
 // As a cleanup, an undo can still reach its device after the task has been canceled. It has to
-// leave time for those of the takes before it.
-fn undo_take(takes: [Take], index: Int, replaced: Str) fails Fault {
+// leave time for those of the takes before it. If a newer undo has found the take's control
+// changed, `finding` is what that one failed with.
+fn undo_take(takes: [Take], index: Int, replaced: Str, finding: Fault?) fails Fault {
   require 0 <= index < takes.size
 
   claim before call_undo(landed, given) { identical(landed, takes[index]) and given == replaced }
 
-  claim call_undo.calls.size == 1 and fails == (call_undo failed)
+  claim if finding is none {
+    call_undo.calls.size == 1 and fails == (call_undo failed)
+  } else {
+    call_undo never called and fails
+  }
 
+  if finding is some(fault) { fail fault }
   cleanup_time.use_share(followers: index, () => call_undo(takes[index], replaced))
 }
 

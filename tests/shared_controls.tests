@@ -90,11 +90,50 @@ test "a salvo's own changes to a control are undone, even if it can no longer be
   expect ending == :rolled_back(server_refused)
 }
 
+const changed_twice: [(Str, Str)] = [("logo", "on"), ("program", "black"), ("program", "ads")]
+
+test "a control that's found changed is sent nothing more, even if it shows an earlier change" {
+  set_up()
+  ending = play_beside(changed_twice, () => _ = Devices.set("program", "black"))
+  expect Devices.changes == ["logo=on", "program=black", "program=ads", "program=black", "logo=off"]
+  expect ending == :needs_operator(server_refused, [
+    left_alone("program to ads", "black"),
+    left_alone("program to black", "black"),
+  ])
+}
+
+test "a control that's found changed is sent nothing more, even if it can no longer be read" {
+  set_up()
+  ending = play_beside(changed_twice, () => {
+    _ = Devices.set("program", "slate")
+    Devices.read.answer_next(:state("slate"))
+    Devices.read.answer_next(:no_answer)
+  })
+
+  expect Devices.changes == ["logo=on", "program=black", "program=ads", "program=slate", "logo=off"]
+  expect ending == :needs_operator(server_refused, [
+    left_alone("program to ads", "slate"),
+    left_alone("program to black", "slate"),
+  ])
+}
+
+test "an undo that its device refuses or doesn't answer doesn't stop the control's earlier undo" {
+  set_up()
+  ending = play_beside([("program", "black"), ("program", "ads")], () => {
+    Devices.set.answer_next(each(:refused("busy"), :no_answer))
+    Devices.read.answer_next(:state("ads"))
+    Devices.read.answer_next(:no_answer)
+  })
+
+  expect Devices.changes == ["program=black", "program=ads", "program=studio"]
+  expect ending is :needs_operator(_, [TakeFailure { name: "program to ads", .. }])
+}
+
 type Control = program | logo
 type State = studio | remote | slate
 type Changes = List<(Control, State)> where it.size <= 5
 
-test "whatever anyone else changes, a rollback undoes just the changes that are still showing" (
+test "whatever anyone else changes, a rollback undoes a control until it finds it changed" (
   own: Changes,
   others: Changes,
 ) {
@@ -103,12 +142,13 @@ test "whatever anyone else changes, a rollback undoes just the changes that are 
   for (control, state) in own { replaced.push(replace(edit air[control.name], state.name)) }
   for (control, state) in others { air[control.name] = state.name }
 
-  var sent = List<Text>(), failed_undos = List<TakeFailure>()
+  var sent = List<Text>(), failed_undos = List<TakeFailure>(), found_changed = Set<Control>()
   for index, (control, state) in reverse own {
-    if air[control.name] == state.name {
+    if air[control.name] == state.name and not found_changed.has(control) {
       air[control.name] = replaced[index]
       sent.push("{control.name}={replaced[index]}")
     } else {
+      found_changed.add(control)
       failed_undos.push(left_alone("{control.name} to {state.name}", air[control.name]))
     }
   }
