@@ -35,6 +35,7 @@ pub data Salvo {
   window: Size,  // How many frames late it may start. With 0, it only fires on its own frame.
   takes: List<Take>,
   fallback: Fallback? = none,
+  block: Text? = none,  // Names the salvos that are held and moved together.
 }
 
 // The salvo that fires in place of one that has missed its window.
@@ -59,6 +60,9 @@ pub type Outcome = fired(Ending) | fell_back(fallback: Text, ending: Ending) | s
 
 // What became of a salvo.
 pub data Report { id: SalvoId, name: Text, frames_late: Int, outcome: Outcome }
+
+// A line of a schedule's list.
+pub data WaitingSalvo { id: SalvoId, name: Text, at: HouseTime, block: Text? }
 
 // Counting frames at one rate against a clock at another would fire salvos at the wrong time.
 pub data WrongRate { expected: Rate, found: Rate }
@@ -188,6 +192,19 @@ pub fn Schedule.cancel(edit self, id: SalvoId) -> Bool {
 
 // Whether the salvo is still waiting for its time.
 pub fn Schedule.has(self, id: SalvoId) -> Bool { @waiting.has(id) }
+
+// Whether no salvo is waiting.
+pub fn Schedule.is_empty(self) -> Bool {
+  claim result == not any id: SalvoId { @has(id) }
+
+  @waiting.is_empty()
+}
+
+// The salvos that are waiting, by time and then in the order that they were added.
+pub fn Schedule.list(self) -> List<WaitingSalvo> {
+  @waiting.iter()
+    .map((id, salvo) => WaitingSalvo { id, name: salvo.name, at: salvo.at, block: salvo.block })
+}
 
 // The time of the earliest salvo that's waiting.
 pub fn Schedule.next_time(self) -> HouseTime? {
