@@ -7,6 +7,7 @@ must only panic explicitly
 import runs
 import sorted { SortedMap }
 import tasks
+import ./blocks { Blocks, Turn }
 import ./firing
 import ./house_time
 import ./timecode
@@ -50,11 +51,15 @@ fn Fallback.may_start(self, frames_late: Int) -> Bool {
   frames_late <= window
 }
 
-// Refers to a salvo in the schedule that returned it, and to nothing in any other. A schedule's
-// salvos fire in the order of their ids, which is by time, and then by when they were added.
+// Refers to a salvo in the schedule that returned it, and to nothing in any other. A schedule's ids
+// sort by the times that their salvos were added with, and then by when they were added.
 pub type SalvoId { frame: Int, number: Size, schedule: Int }
 
 SalvoId is Equal, Ordered
+
+fn SalvoId.turn_at(self, time: HouseTime) -> Turn {
+  Turn { frame: time.frame_count(), number: @number, id: self }
+}
 
 pub type Outcome = fired(Ending) | fell_back(fallback: Text, ending: Ending) | skipped
 
@@ -84,17 +89,29 @@ ClockError is Shown {
   }
 }
 
+// Why a call on a block was refused. Each case has the block's name.
+pub type BlockError = no_salvos(Text) | out_of_range(Text)
+
+BlockError is Shown {
+  fn text(self) -> Text {
+    match self {
+      :no_salvos(block) => "block {block} has no salvos waiting"
+      :out_of_range(block) => "block {block} would leave the days that can be numbered"
+    }
+  }
+}
+
 // A copy would fire each of the salvos again, and dropping it would lose them without a word.
 pub unique type Schedule {
   pub readonly rate: Rate,
   identity: Int,
-  waiting: SortedMap<SalvoId, Salvo>,
+  waiting: SortedMap<SalvoId, Salvo>,  // Each has its current time.
+  blocks: Blocks,
   added: Size,
 } must finish
   claim @waiting.is_valid()
   claim every entry in @waiting.entries() {
     entry.value.at.timecode.rate == @rate
-      and entry.key.frame == entry.value.at.frame_count()
       and entry.key.number < @added
       and entry.key.schedule == @identity
   }
@@ -129,7 +146,14 @@ pub fn with_schedule<R: Owned, E>(rate: Rate, work: scope fn(edit Schedule) -> R
 
   identity = new_identity()
   runs.keeping(() => {
-    var schedule = Schedule { rate, identity, waiting: SortedMap.new(), added: 0 }
+    var schedule = Schedule {
+      rate,
+      identity,
+      waiting: SortedMap.new(),
+      blocks: Blocks.new(),
+      added: 0,
+    }
+
     result = work(edit schedule) catch failure {
       schedule.close()
       fail failure
@@ -150,10 +174,11 @@ fn new_identity() -> Int {
 fn Schedule.close(take self) {
   claim (Log.line called) == (any id: SalvoId { (old self).has(id) })
 
-  Schedule { waiting, .. } = take self
-  first = waiting.first() else return
+  dropped = @list()
+  Schedule { .. } = take self
+  first = dropped.first() else return
   Log.line(
-    "the schedule ended, and dropped salvo {first.value.name}, due at {first.value.at}, and {waiting.size - 1} more"
+    "the schedule ended, and dropped salvo {first.name}, due at {first.at}, and {dropped.size - 1} more"
   )
 }
 
@@ -172,12 +197,16 @@ pub fn Schedule.add(edit self, take salvo: Salvo) -> SalvoId fails WrongRate {
   // It takes its turn after the salvos that are earlier or at the same time, and before the rest.
   claim if succeeds {
     every entry in (old self).waiting.entries() {
-      (result < entry.key) == house_time.is_earlier(old salvo.at, entry.value.at)
+      (result.turn_at(old salvo.at) < entry.key.turn_at(entry.value.at))
+        == house_time.is_earlier(old salvo.at, entry.value.at)
     }
   }
 
   @check_rate(salvo.at)
   id = SalvoId { frame: salvo.at.frame_count(), number: @added, schedule: @identity }
+  var block = @blocks.take_out(salvo.block)
+  _ = block.turns.put(id.turn_at(salvo.at), ())
+  @blocks.put_back(salvo.block, block)
   _ = @waiting.put(id, salvo)
   @added += 1
   id
@@ -187,7 +216,45 @@ pub fn Schedule.add(edit self, take salvo: Salvo) -> SalvoId fails WrongRate {
 pub fn Schedule.cancel(edit self, id: SalvoId) -> Bool {
   claim result == (old self).has(id) and not @has(id) and others_still_wait(old self, self, id)
 
-  @waiting.remove(id) is not none
+  @remove(id) is not none
+}
+
+fn Schedule.remove(edit self, id: SalvoId) -> Salvo? {
+  salvo = try @waiting.remove(id)
+  var block = @blocks.take_out(salvo.block)
+  _ = block.turns.remove(id.turn_at(salvo.at))
+  @blocks.put_back(salvo.block, block)
+  salvo
+}
+
+// Shifts a block's waiting salvos by a number of frames, which is negative for earlier.
+pub fn Schedule.move(edit self, block: Str, frames: Int) fails BlockError {
+  @check_has_salvos(block)
+  @shift(block, frames)
+}
+
+fn Schedule.shift(edit self, name: Str, frames: Int) fails BlockError {
+  // The others are between these two, so nothing can fail once a salvo has moved.
+  turns = (@blocks.get(name) else return).turns
+  if turns.first() is some(first)
+      and turns.last() is some(last)
+      and (shifted(@rate, first.key, frames) is none or shifted(@rate, last.key, frames) is none) {
+    fail :out_of_range(name)
+  }
+
+  var block = @blocks.take_out(name)
+  before = replace(edit block.turns, SortedMap.new())
+  for entry in before.iter() {
+    edit salvo = @waiting.get(entry.key.id) else panic("each turn is a waiting salvo's")
+    salvo.at = shifted(@rate, entry.key, frames) else panic("the first and the last are in range")
+    _ = block.turns.put(entry.key.id.turn_at(salvo.at), ())
+  }
+
+  @blocks.put_back(name, block)
+}
+
+fn shifted(rate: Rate, turn: Turn, frames: Int) -> HouseTime? {
+  HouseTime.from_frame_count(rate, try turn.frame.checked_add(frames))
 }
 
 // Whether the salvo is still waiting for its time.
@@ -202,8 +269,10 @@ pub fn Schedule.is_empty(self) -> Bool {
 
 // The salvos that are waiting, by time and then in the order that they were added.
 pub fn Schedule.list(self) -> List<WaitingSalvo> {
-  @waiting.iter()
+  var list = @waiting.iter()
     .map((id, salvo) => WaitingSalvo { id, name: salvo.name, at: salvo.at, block: salvo.block })
+  list.sort_by(entry => entry.id.turn_at(entry.at))
+  list
 }
 
 // The time of the earliest salvo that's waiting.
@@ -217,7 +286,8 @@ pub fn Schedule.next_time(self) -> HouseTime? {
     any entry in @waiting.entries() { entry.value.at == time }
   }
 
-  @waiting.first()?.value.at
+  time = HouseTime.from_frame_count(@rate, try @blocks.next_frame())
+  time else panic("the frame was counted from a time")
 }
 
 // Reads the house clock and deals with the earliest salvo that's due, or returns none if there
@@ -246,7 +316,9 @@ pub fn Schedule.fire_next(edit self) -> Report? fails ClockError | WrongRate
     if answer is :reading(now) and now.timecode.rate == @rate {
       succeeds and every entry in (old self).waiting.entries() {
         if entry.value.at.frame_count() <= now.frame_count() {
-          result is some(report) and report.id.frame <= entry.key.frame and report.id <= entry.key
+          result is some(report)
+            and (old self).waiting.get(report.id) is some(salvo)
+            and report.id.turn_at(salvo.at) <= entry.key.turn_at(entry.value.at)
         }
       }
     }
@@ -254,11 +326,15 @@ pub fn Schedule.fire_next(edit self) -> Report? fails ClockError | WrongRate
 
   now = read_clock()
   @check_rate(now)
-  if (try @waiting.first()).key.frame > now.frame_count() { return none }
+  turn = try @blocks.next_due(now.frame_count())
 
   // The salvo leaves the schedule before any take runs, so nothing can bring it round again.
-  entry = @waiting.pop_first() else panic("the first salvo was just seen")
-  play(entry.key, entry.value, now)
+  salvo = @remove(turn.id) else panic("each turn is a waiting salvo's")
+  play(turn.id, salvo, now)
+}
+
+fn Schedule.check_has_salvos(self, block: Str) fails BlockError {
+  if @blocks.get(block)?.turns.first() is none { fail :no_salvos(block) }
 }
 
 fn Schedule.check_rate(self, time: HouseTime) fails WrongRate {

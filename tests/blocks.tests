@@ -1,10 +1,10 @@
 // Holds, releases and moves blocks of salvos. It uses only what the package's users see.
 
-import salvo { HouseClock, HouseTime, Report, Schedule, WaitingSalvo }
+import salvo { BlockError, HouseClock, HouseTime, Report, Schedule, Timecode, WaitingSalvo }
 import sim
 import system { FakeLog }
 import salvo/devices { Devices }
-import ./evening { add_evening, at, item, listed }
+import ./evening { add_evening, at, fired, item, listed, reports_at }
 
 with salvo, devices, Log = FakeLog.new()
 
@@ -23,4 +23,73 @@ test "the waiting salvos are listed by time, and then in the order that they wer
       == WaitingSalvo { id: ids.wrap, name: "wrap", at: at("21:48:00:00"), block: "post" }
     expect schedule.list()[3].block is none
   })
+}
+
+test "a move shifts only the block's waiting salvos, whose ids still work" {
+  Devices.add("program", "match")
+  salvo.with_schedule(:fps_25, (edit schedule) => {
+    ids = add_evening(edit schedule)
+    expect reports_at(edit schedule, at("21:45:00:00")) == [fired(ids.ad_break, "break")]
+    schedule.move("post", 1500)
+    expect reports_at(edit schedule, at("21:46:00:00")) == [fired(ids.logo, "logo")]
+    expect listed(schedule) == ["wrap 21:49:00:00", "credits 21:58:00:00", "news 22:00:00:00"]
+    expect schedule.cancel(ids.wrap)
+    expect schedule.move("psot", 1500) fails BlockError.no_salvos("psot")
+    expect listed(schedule) == ["credits 21:58:00:00", "news 22:00:00:00"]
+  })
+}
+
+fn drop_frame(timecode: Str, day: i32) -> HouseTime {
+  HouseTime { day, timecode: Timecode.parse(:fps_29_97_drop, timecode) }
+}
+
+test "a move counts real frames, crosses midnight, and keeps ties in the order added" {
+  Devices.add("program", "match")
+  salvo.with_schedule(:fps_29_97_drop, (edit schedule) => {
+    a = schedule.add(item("a", drop_frame("23:59:59;28", 0), "post"))
+    b = schedule.add(item("b", drop_frame("00:00:59;28", 1), "post"))
+    c = schedule.add(item("c", drop_frame("00:00:00;00", 1)))
+    before = schedule.list()
+    schedule.move("post", 2)
+    schedule.move("post", -2)
+    expect schedule.list() == before
+
+    schedule.move("post", 2)
+    expect schedule.list().map(entry => (entry.id, entry.at)) == [
+      (a, drop_frame("00:00:00;00", 1)),
+      (c, drop_frame("00:00:00;00", 1)),
+      (b, drop_frame("00:01:00;02", 1)),
+    ]
+    expect reports_at(edit schedule, drop_frame("00:00:00;00", 1)) == [fired(a, "a"), fired(c, "c")]
+    expect reports_at(edit schedule, drop_frame("00:01:00;02", 1)) == [fired(b, "b")]
+  })
+}
+
+test "a move that would take any salvo out of the numbered days moves none" {
+  salvo.with_schedule(:fps_25, (edit schedule) => {
+    _ = schedule.add(item("first", at("00:00:00:02", i32.min_value()), "post"))
+    _ = schedule.add(item("middle", at("12:00:00:00"), "post"))
+    _ = schedule.add(item("last", at("23:59:59:22", i32.max_value()), "post"))
+    before = schedule.list()
+    expect schedule.move(
+      "post",
+      each(3, -3, Int.max_value(), Int.min_value()),
+    ) fails BlockError.out_of_range("post")
+    expect schedule.list() == before
+
+    schedule.move("post", 2)
+    expect listed(schedule) == ["first 00:00:00:04", "middle 12:00:00:02", "last 23:59:59:24"]
+    schedule.move("post", -4)
+    expect listed(schedule) == ["first 00:00:00:00", "middle 11:59:59:23", "last 23:59:59:20"]
+  })
+}
+
+test "the line for dropped salvos names the one that's now the earliest" {
+  salvo.with_schedule(:fps_25, (edit schedule) => {
+    _ = add_evening(edit schedule)
+    schedule.move("post", 3000)
+  })
+
+  expect Log.lines
+    == [`the schedule ended, and dropped salvo logo, due at "21:46:00:00 on day 0", and 4 more`]
 }

@@ -1,43 +1,61 @@
 // Runs generated steps on a schedule and on a plain list, using only what the package's users see.
 
-import salvo { Fallback, HouseClock, HouseTime, Outcome, Salvo, SalvoId, Schedule, Timecode }
+import salvo {
+  Fallback, HouseClock, HouseTime, Outcome, Salvo, SalvoId, Schedule, Timecode, WaitingSalvo,
+}
 import sim
 import system { FakeLog }
 import salvo/devices { Devices }
 
-// One of eight frames, with midnight in the middle.
+// One of eight frames, with midnight in the middle. A move can take a salvo beyond them.
 type Slot = Int where 0 <= it < 8
 type Window = Int where 0 <= it < 3
 type FallbackWindow = Int where 0 <= it < 6
 type Control = program | preview | locked
 type Controls = List<Control> where it.size <= 3
+type Block = pre | post
+type Shift = Int where -4 <= it <= 4
 
-data Plan { slot: Slot, window: Window, controls: Controls, fallback: FallbackPlan? }
+data Plan { slot: Slot, window: Window, controls: Controls, fallback: FallbackPlan?, block: Block? }
 data FallbackPlan { window: FallbackWindow?, controls: Controls }
 
-type Step = add(Plan) | cancel(u8) | fire_at(Slot) | fire_all_at(Slot)
+type Step = add(Plan) | cancel(u8) | fire_at(Slot) | fire_all_at(Slot) | move(Block, Shift)
 
-// A salvo's number is its position here.
-type Model { plans: List<Plan?> = [], air: Map<Text, Text>, changes: List<Text> = [] }
+data Waiting { number: Int, slot: Int, plan: Plan }
 
-// Returns the number of the salvo that was dealt with, and what became of it.
-fn Model.fire_next(edit self, now: Slot) -> (Int, Text)? {
-  for slot in 0..=now {
-    number = @plans.find_where(plan => plan?.slot == slot) else continue
-    plan = try @plans[number].take()
-    if now - slot <= plan.window {
-      return (number, "fired, {@fire(plan.controls, "s{number}")}")
-    }
+// The salvos are in the order that they were added.
+type Model { waiting: List<Waiting> = [], air: Map<Text, Text>, changes: List<Text> = [] }
 
-    fallback = plan.fallback else return (number, "skipped")
-    if fallback.window is some(window) and now > slot + window { return (number, "skipped") }
-    return (number, "fell back, {@fire(fallback.controls, "f{number}")}")
+fn Model.by_time(self) -> List<Waiting> { @waiting.sorted_by(it => it.slot) }
+
+fn Model.has(self, number: Int) -> Bool { @waiting.any(it => it.number == number) }
+
+fn Model.remove(edit self, number: Int) { @waiting.retain(it => it.number != number) }
+
+// Returns the number of the salvo that was dealt with, how late it was, and what became of it.
+fn Model.fire_next(edit self, now: Slot) -> (Int, Int, Text)? {
+  by_time = @by_time()
+  Waiting { number, slot, plan } = try by_time.first_where(it => it.slot <= now)
+  @remove(number)
+  late = now - slot
+  if late <= plan.window {
+    return (number, late, "fired, {@fire(plan.controls, "s{number}")}")
   }
 
-  none
+  fallback = plan.fallback else return (number, late, "skipped")
+  if fallback.window is some(window) and late > window { return (number, late, "skipped") }
+  (number, late, "fell back, {@fire(fallback.controls, "f{number}")}")
 }
 
-fn Model.next_slot(self) -> Slot? { @plans.filter_map(plan => plan?.slot).min() }
+fn Model.next_slot(self) -> Int? { @waiting.map(it => it.slot).min() }
+
+fn Model.has_salvos(self, block: Block) -> Bool { @waiting.any(it => it.plan.block == block) }
+
+fn Model.move(edit self, block: Block, frames: Int) {
+  for edit it in @waiting {
+    if it.plan.block == block { it.slot += frames }
+  }
+}
 
 // Returns whether the takes stay on air.
 fn Model.fire(edit self, controls: [Control], state: Str) -> Bool {
@@ -60,12 +78,10 @@ fn Model.fire(edit self, controls: [Control], state: Str) -> Bool {
   true
 }
 
-fn time(slot: Slot) -> HouseTime {
-  if slot < 4 {
-    HouseTime { day: 7, timecode: Timecode(:fps_29_97_drop, 23, 59, 59, 26 + slot) }
-  } else {
-    HouseTime { day: 8, timecode: Timecode(:fps_29_97_drop, 0, 0, 0, slot - 4) }
-  }
+fn time(slot: Int) -> HouseTime {
+  midnight = HouseTime { day: 8, timecode: Timecode(:fps_29_97_drop, 0, 0, 0, 0) }
+  HouseTime.from_frame_count(:fps_29_97_drop, midnight.frame_count() + slot - 4)
+    else panic("it's near day 8")
 }
 
 fn build(plan: Plan, number: Int) -> Salvo {
@@ -74,6 +90,7 @@ fn build(plan: Plan, number: Int) -> Salvo {
     at: time(plan.slot),
     window: plan.window,
     takes: plan.controls.map(control => devices.change(control.name, "s{number}")),
+    block: plan.block?.name,
   }
 
   if plan.fallback is some(fallback) {
@@ -98,7 +115,8 @@ fn fire_both(edit schedule: Schedule, edit model: Model, ids: [SalvoId], now: Sl
   logged = Log.lines.size
   report = schedule.fire_next()
   expected = model.fire_next(now)
-  expect report.map(it => (it.id, describe(it.outcome))) == expected.map(it => (ids[it.0], it.1))
+  expect report.map(it => (it.id, it.frames_late, describe(it.outcome)))
+    == expected.map(it => (ids[it.0], it.1, it.2))
   expect Log.lines.size == logged + if report?.outcome == :skipped { 1 } else { 0 }
   report is not none
 }
@@ -115,23 +133,39 @@ test "a schedule agrees with a plain list, however the clock jumps" (steps: List
     for step in steps {
       match step {
         :add(plan) => {
+          model.waiting.push(Waiting { number: ids.size, slot: plan.slot, plan })
           ids.push(schedule.add(build(plan, ids.size)))
-          model.plans.push(plan)
         }
         :cancel(pick) => if not ids.is_empty() {
           number = Int(pick) % ids.size
-          expect schedule.cancel(ids[number]) == (model.plans[number].take() is not none)
+          expect schedule.cancel(ids[number]) == model.has(number)
+          model.remove(number)
         }
         :fire_at(now) => _ = fire_both(edit schedule, edit model, ids, now)
         :fire_all_at(now) => while fire_both(edit schedule, edit model, ids, now) {}
+        :move(block, frames) => if model.has_salvos(block) {
+          schedule.move(block.name, frames)
+          model.move(block, frames)
+        } else {
+          expect schedule.move(block.name, frames) fails :no_salvos(_)
+        }
       }
 
       expect Devices.changes == model.changes and Devices.states == model.air
-      expect ids.map(id => schedule.has(id)) == model.plans.map(plan => plan is not none)
+      expect ids.map(id => schedule.has(id))
+        == List.filled_by(ids.size, number => model.has(number))
+      expect schedule.is_empty() == model.waiting.is_empty()
+      expect schedule.list() == model.by_time().map(it => WaitingSalvo {
+        id: ids[it.number],
+        name: "s{it.number}",
+        at: time(it.slot),
+        block: it.plan.block?.name,
+      })
+
       expect schedule.next_time() == model.next_slot().map(slot => time(slot))
     }
 
-    (model.plans.count(plan => plan is not none), Log.lines.size)
+    (model.waiting.size, Log.lines.size)
   })
 
   // The salvos that were left are owned up to, in one line.

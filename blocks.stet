@@ -1,0 +1,43 @@
+// Keeps each block's salvos in order, and finds the one to deal with next. Only the first salvo of
+// each block is compared with the others, so a block's size costs them nothing.
+
+must only panic explicitly
+
+import sorted { SortedMap }
+import ./salvo { SalvoId }
+
+// A salvo's place in the order of firing, which is by its current time and then by when it was
+// added.
+pub data Turn { frame: Int, number: Size, id: SalvoId }
+
+Turn is Ordered
+
+pub data Block { turns: SortedMap<Turn, ()> }
+
+// The salvos that name no block are kept as a block whose name is none.
+pub type Blocks { by_name: Map<Text?, Block>, fronts: SortedMap<Turn, ()> }
+
+pub fn Blocks.new() -> Blocks { Blocks { by_name: Map(), fronts: SortedMap.new() } }
+
+pub fn Blocks.get(self, name: Text?) -> read Block? { @by_name.get(name) }
+
+// A block is taken out to be changed, and then put back. One that wasn't here is empty.
+pub fn Blocks.take_out(edit self, name: Text?) -> Block {
+  block = @by_name.swap_remove(name) else return Block { turns: SortedMap.new() }
+  if block.turns.first() is some(first) { _ = @fronts.remove(first.key) }
+  block
+}
+
+pub fn Blocks.put_back(edit self, take name: Text?, take block: Block) {
+  first = block.turns.first() else return
+  _ = @fronts.put(first.key, ())
+  @by_name[name] = block
+}
+
+pub fn Blocks.next_frame(self) -> Int? { @fronts.first()?.key.frame }
+
+// The earliest salvo that's due at this frame.
+pub fn Blocks.next_due(self, now: Int) -> Turn? {
+  turn = (try @fronts.first()).key
+  if turn.frame <= now { turn } else { none }
+}
