@@ -12,14 +12,27 @@ pub data Turn { frame: Int, number: Size, id: SalvoId }
 
 Turn is Ordered
 
-pub data Block { turns: SortedMap<Turn, ()> }
+// What covers all of a block's salvos. It lasts even while the block has none.
+pub data Rules { is_held: Bool = false }
+
+pub data Block { turns: SortedMap<Turn, ()>, rules: Rules = Rules {} }
 
 // The salvos that name no block are kept as a block whose name is none.
 pub type Blocks { by_name: Map<Text?, Block>, fronts: SortedMap<Turn, ()> }
 
 pub fn Blocks.new() -> Blocks { Blocks { by_name: Map(), fronts: SortedMap.new() } }
 
-pub fn Blocks.get(self, name: Text?) -> read Block? { @by_name.get(name) }
+pub fn Blocks.first(self, name: Text?) -> Turn? { (try @by_name.get(name)).turns.first()?.key }
+
+pub fn Blocks.last(self, name: Text?) -> Turn? { (try @by_name.get(name)).turns.last()?.key }
+
+pub fn Blocks.rules(self, name: Text?) -> Rules { @by_name.get(name)?.rules else Rules {} }
+
+pub fn Blocks.set_rules(edit self, name: Text?, rules: Rules) {
+  var block = @take_out(name)
+  block.rules = rules
+  @put_back(name, block)
+}
 
 // A block is taken out to be changed, and then put back. One that wasn't here is empty.
 pub fn Blocks.take_out(edit self, name: Text?) -> Block {
@@ -29,9 +42,11 @@ pub fn Blocks.take_out(edit self, name: Text?) -> Block {
 }
 
 pub fn Blocks.put_back(edit self, take name: Text?, take block: Block) {
-  first = block.turns.first() else return
-  _ = @fronts.put(first.key, ())
-  @by_name[name] = block
+  if block.turns.first() is some(first) and not block.rules.is_held {
+    _ = @fronts.put(first.key, ())
+  }
+
+  if not block.turns.is_empty() or block.rules != Rules {} { @by_name[name] = block }
 }
 
 pub fn Blocks.next_frame(self) -> Int? { @fronts.first()?.key.frame }

@@ -7,7 +7,7 @@ must only panic explicitly
 import runs
 import sorted { SortedMap }
 import tasks
-import ./blocks { Blocks, Turn }
+import ./blocks { Blocks, Rules, Turn }
 import ./firing
 import ./house_time
 import ./timecode
@@ -67,7 +67,7 @@ pub type Outcome = fired(Ending) | fell_back(fallback: Text, ending: Ending) | s
 pub data Report { id: SalvoId, name: Text, frames_late: Int, outcome: Outcome }
 
 // A line of a schedule's list.
-pub data WaitingSalvo { id: SalvoId, name: Text, at: HouseTime, block: Text? }
+pub data WaitingSalvo { id: SalvoId, name: Text, at: HouseTime, block: Text?, is_held: Bool }
 
 // Counting frames at one rate against a clock at another would fire salvos at the wrong time.
 pub data WrongRate { expected: Rate, found: Rate }
@@ -90,12 +90,13 @@ ClockError is Shown {
 }
 
 // Why a call on a block was refused. Each case has the block's name.
-pub type BlockError = no_salvos(Text) | out_of_range(Text)
+pub type BlockError = no_salvos(Text) | not_held(Text) | out_of_range(Text)
 
 BlockError is Shown {
   fn text(self) -> Text {
     match self {
       :no_salvos(block) => "block {block} has no salvos waiting"
+      :not_held(block) => "block {block} isn't held"
       :out_of_range(block) => "block {block} would leave the days that can be numbered"
     }
   }
@@ -233,12 +234,27 @@ pub fn Schedule.move(edit self, block: Str, frames: Int) fails BlockError {
   @shift(block, frames)
 }
 
+// Keeps a block's salvos waiting until it's released, including any that are added meanwhile.
+pub fn Schedule.hold(edit self, block: Str) fails BlockError {
+  @check_has_salvos(block)
+  @blocks.set_rules(block, Rules { ..@blocks.rules(block), is_held: true })
+}
+
+// Ends a block's hold, and moves it so that its earliest salvo is `lead` frames from now.
+pub fn Schedule.release(edit self, block: Str, lead: Size) fails BlockError | ClockError | WrongRate
+    uses HouseClock {
+  if not @blocks.rules(block).is_held { fail BlockError.not_held(block) }
+  now = read_clock()
+  @check_rate(now)
+  if @blocks.first(block) is some(first) { @shift(block, now.frame_count() + lead - first.frame) }
+  @blocks.set_rules(block, Rules { ..@blocks.rules(block), is_held: false })
+}
+
 fn Schedule.shift(edit self, name: Str, frames: Int) fails BlockError {
   // The others are between these two, so nothing can fail once a salvo has moved.
-  turns = (@blocks.get(name) else return).turns
-  if turns.first() is some(first)
-      and turns.last() is some(last)
-      and (shifted(@rate, first.key, frames) is none or shifted(@rate, last.key, frames) is none) {
+  if @blocks.first(name) is some(first)
+      and @blocks.last(name) is some(last)
+      and (shifted(@rate, first, frames) is none or shifted(@rate, last, frames) is none) {
     fail :out_of_range(name)
   }
 
@@ -260,7 +276,7 @@ fn shifted(rate: Rate, turn: Turn, frames: Int) -> HouseTime? {
 // Whether the salvo is still waiting for its time.
 pub fn Schedule.has(self, id: SalvoId) -> Bool { @waiting.has(id) }
 
-// Whether no salvo is waiting.
+// Whether no salvo is waiting, held or not.
 pub fn Schedule.is_empty(self) -> Bool {
   claim result == not any id: SalvoId { @has(id) }
 
@@ -269,13 +285,19 @@ pub fn Schedule.is_empty(self) -> Bool {
 
 // The salvos that are waiting, by time and then in the order that they were added.
 pub fn Schedule.list(self) -> List<WaitingSalvo> {
-  var list = @waiting.iter()
-    .map((id, salvo) => WaitingSalvo { id, name: salvo.name, at: salvo.at, block: salvo.block })
+  var list = @waiting.iter().map((id, salvo) => WaitingSalvo {
+    id,
+    name: salvo.name,
+    at: salvo.at,
+    block: salvo.block,
+    is_held: @blocks.rules(salvo.block).is_held,
+  })
+
   list.sort_by(entry => entry.id.turn_at(entry.at))
   list
 }
 
-// The time of the earliest salvo that's waiting.
+// The time of the earliest salvo that's waiting and isn't held.
 pub fn Schedule.next_time(self) -> HouseTime? {
   // Automation that sleeps until then misses no salvo, and wakes for one that's really there.
   claim every entry in @waiting.entries() {
@@ -334,7 +356,7 @@ pub fn Schedule.fire_next(edit self) -> Report? fails ClockError | WrongRate
 }
 
 fn Schedule.check_has_salvos(self, block: Str) fails BlockError {
-  if @blocks.get(block)?.turns.first() is none { fail :no_salvos(block) }
+  if @blocks.first(block) is none { fail :no_salvos(block) }
 }
 
 fn Schedule.check_rate(self, time: HouseTime) fails WrongRate {

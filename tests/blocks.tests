@@ -1,10 +1,13 @@
 // Holds, releases and moves blocks of salvos. It uses only what the package's users see.
 
-import salvo { BlockError, HouseClock, HouseTime, Report, Schedule, Timecode, WaitingSalvo }
+import salvo {
+  BlockError, ClockError, HouseClock, HouseTime, Report, Schedule, Timecode, WaitingSalvo,
+  WrongRate,
+}
 import sim
 import system { FakeLog }
 import salvo/devices { Devices }
-import ./evening { add_evening, at, fired, item, listed, reports_at }
+import ./evening { add_break, add_evening, at, fired, item, listed, reports_at }
 
 with salvo, devices, Log = FakeLog.new()
 
@@ -19,8 +22,14 @@ test "the waiting salvos are listed by time, and then in the order that they wer
       "break 21:45:00:00", "logo 21:46:00:00", "wrap 21:48:00:00", "bug 21:48:00:00",
       "news 22:00:00:00",
     ]
-    expect schedule.list()[2]
-      == WaitingSalvo { id: ids.wrap, name: "wrap", at: at("21:48:00:00"), block: "post" }
+    expect schedule.list()[2] == WaitingSalvo {
+      id: ids.wrap,
+      name: "wrap",
+      at: at("21:48:00:00"),
+      block: "post",
+      is_held: false,
+    }
+
     expect schedule.list()[3].block is none
   })
 }
@@ -34,6 +43,7 @@ test "a move shifts only the block's waiting salvos, whose ids still work" {
     expect reports_at(edit schedule, at("21:46:00:00")) == [fired(ids.logo, "logo")]
     expect listed(schedule) == ["wrap 21:49:00:00", "credits 21:58:00:00", "news 22:00:00:00"]
     expect schedule.cancel(ids.wrap)
+    expect schedule.hold("psot") fails BlockError.no_salvos("psot")
     expect schedule.move("psot", 1500) fails BlockError.no_salvos("psot")
     expect listed(schedule) == ["credits 21:58:00:00", "news 22:00:00:00"]
   })
@@ -92,4 +102,74 @@ test "the line for dropped salvos names the one that's now the earliest" {
 
   expect Log.lines
     == [`the schedule ended, and dropped salvo logo, due at "21:46:00:00 on day 0", and 4 more`]
+}
+
+test "a release needs a hold and a good reading, and can bring a block forward" {
+  Devices.add("program", "match")
+  salvo.with_schedule(:fps_25, (edit schedule) => {
+    ids = add_evening(edit schedule)
+    schedule.hold("post")
+    held = schedule.list()
+    expect held.map(entry => entry.is_held) == [true, false, true, true, false]
+    schedule.hold("post")
+    expect schedule.release("post", 0) fails ClockError.no_signal
+    HouseClock.set(drop_frame("21:40:00;00", 0))
+    expect schedule.release("post", 0) fails WrongRate { found: :fps_29_97_drop, .. }
+    HouseClock.set(at("21:40:00:00"))
+    HouseClock.now.answer_next(:canceled)
+    expect schedule.release("post", 0) fails ClockError.interrupted
+    expect schedule.release("post", Size.largest()) fails BlockError.out_of_range("post")
+    expect schedule.list() == held
+
+    HouseClock.set(at("21:40:00:00"))
+    schedule.release("post", 0)
+    released = schedule.list()
+    expect Devices.changes.is_empty() and not released.any(entry => entry.is_held)
+    expect listed(schedule) == [
+      "break 21:40:00:00",
+      "wrap 21:43:00:00",
+      "logo 21:46:00:00",
+      "credits 21:52:00:00",
+      "news 22:00:00:00",
+    ]
+
+    HouseClock.set(at("21:40:00:06"))
+    expect schedule.release("post", 0) fails BlockError.not_held("post")
+    expect schedule.list() == released
+    expect reports_at(edit schedule, at("21:40:00:06")) == [
+      Report {
+        id: ids.ad_break,
+        name: "break",
+        frames_late: 6,
+        outcome: :fell_back("slate", :committed),
+      },
+    ]
+  })
+}
+
+test "a hold outlasts its block's salvos, covers new ones, and doesn't hide their being dropped" {
+  salvo.with_schedule(:fps_25, (edit schedule) => {
+    ad_break = add_break(edit schedule)
+    schedule.hold("post")
+    expect schedule.next_time() is none and not schedule.is_empty()
+
+    expect schedule.cancel(ad_break)
+    id = schedule.add(item("promo", at("21:50:00:00"), "post"))
+    expect reports_at(edit schedule, at("21:55:00:00")).is_empty()
+    expect schedule.list()
+      == [WaitingSalvo { id, name: "promo", at: at("21:50:00:00"), block: "post", is_held: true }]
+  })
+
+  expect Log.lines
+    == [`the schedule ended, and dropped salvo promo, due at "21:50:00:00 on day 0", and 0 more`]
+}
+
+test "a block whose name is empty isn't the salvos that have no block" {
+  salvo.with_schedule(:fps_25, (edit schedule) => {
+    _ = schedule.add(item("news", at("22:00:00:00")))
+    expect schedule.hold("") fails BlockError.no_salvos("")
+    _ = schedule.add(item("promo", at("21:50:00:00"), ""))
+    schedule.hold("")
+    expect schedule.next_time() == at("22:00:00:00")
+  })
 }

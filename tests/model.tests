@@ -1,7 +1,8 @@
 // Runs generated steps on a schedule and on a plain list, using only what the package's users see.
 
 import salvo {
-  Fallback, HouseClock, HouseTime, Outcome, Salvo, SalvoId, Schedule, Timecode, WaitingSalvo,
+  BlockError, Fallback, HouseClock, HouseTime, Outcome, Salvo, SalvoId, Schedule, Timecode,
+  WaitingSalvo,
 }
 import sim
 import system { FakeLog }
@@ -19,14 +20,28 @@ type Shift = Int where -4 <= it <= 4
 data Plan { slot: Slot, window: Window, controls: Controls, fallback: FallbackPlan?, block: Block? }
 data FallbackPlan { window: FallbackWindow?, controls: Controls }
 
-type Step = add(Plan) | cancel(u8) | fire_at(Slot) | fire_all_at(Slot) | move(Block, Shift)
+type Step =
+  | add(Plan)
+  | cancel(u8)
+  | fire_at(Slot)
+  | fire_all_at(Slot)
+  | move(Block, Shift)
+  | hold(Block)
+  | release(Block, now: Slot, lead: Window)
 
 data Waiting { number: Int, slot: Int, plan: Plan }
 
 // The salvos are in the order that they were added.
-type Model { waiting: List<Waiting> = [], air: Map<Text, Text>, changes: List<Text> = [] }
+type Model {
+  waiting: List<Waiting> = [],
+  held: Set<Block> = Set(),
+  air: Map<Text, Text>,
+  changes: List<Text> = [],
+}
 
 fn Model.by_time(self) -> List<Waiting> { @waiting.sorted_by(it => it.slot) }
+
+fn Model.is_held(self, it: Waiting) -> Bool { it.plan.block is some(block) and @held.has(block) }
 
 fn Model.has(self, number: Int) -> Bool { @waiting.any(it => it.number == number) }
 
@@ -35,7 +50,8 @@ fn Model.remove(edit self, number: Int) { @waiting.retain(it => it.number != num
 // Returns the number of the salvo that was dealt with, how late it was, and what became of it.
 fn Model.fire_next(edit self, now: Slot) -> (Int, Int, Text)? {
   by_time = @by_time()
-  Waiting { number, slot, plan } = try by_time.first_where(it => it.slot <= now)
+  Waiting { number, slot, plan } =
+    try by_time.first_where(it => it.slot <= now and not @is_held(it))
   @remove(number)
   late = now - slot
   if late <= plan.window {
@@ -47,7 +63,9 @@ fn Model.fire_next(edit self, now: Slot) -> (Int, Int, Text)? {
   (number, late, "fell back, {@fire(fallback.controls, "f{number}")}")
 }
 
-fn Model.next_slot(self) -> Int? { @waiting.map(it => it.slot).min() }
+fn Model.next_slot(self) -> Int? {
+  @waiting.filter(it => not @is_held(it)).map(it => it.slot).min()
+}
 
 fn Model.has_salvos(self, block: Block) -> Bool { @waiting.any(it => it.plan.block == block) }
 
@@ -55,6 +73,12 @@ fn Model.move(edit self, block: Block, frames: Int) {
   for edit it in @waiting {
     if it.plan.block == block { it.slot += frames }
   }
+}
+
+fn Model.release(edit self, block: Block, start: Int) {
+  _ = @held.swap_remove(block)
+  earliest = @waiting.filter(it => it.plan.block == block).map(it => it.slot).min() else return
+  @move(block, start - earliest)
 }
 
 // Returns whether the takes stay on air.
@@ -149,6 +173,19 @@ test "a schedule agrees with a plain list, however the clock jumps" (steps: List
         } else {
           expect schedule.move(block.name, frames) fails :no_salvos(_)
         }
+        :hold(block) => if model.has_salvos(block) {
+          schedule.hold(block.name)
+          model.held.add(block)
+        } else {
+          expect schedule.hold(block.name) fails :no_salvos(_)
+        }
+        :release(block, now, lead) => if model.held.has(block) {
+          HouseClock.set(time(now))
+          schedule.release(block.name, lead)
+          model.release(block, now + lead)
+        } else {
+          expect schedule.release(block.name, lead) fails BlockError.not_held(_)
+        }
       }
 
       expect Devices.changes == model.changes and Devices.states == model.air
@@ -160,6 +197,7 @@ test "a schedule agrees with a plain list, however the clock jumps" (steps: List
         name: "s{it.number}",
         at: time(it.slot),
         block: it.plan.block?.name,
+        is_held: model.is_held(it),
       })
 
       expect schedule.next_time() == model.next_slot().map(slot => time(slot))
