@@ -4,23 +4,14 @@
 must only panic explicitly
 
 import sorted { SortedMap }
-import ./salvo { SalvoId }
-
-// A salvo's place in the order of firing, which is by its current time and then by when it was
-// added.
-pub data Turn { frame: Int, number: Size, id: SalvoId }
-
-Turn is Ordered
-
-// What covers all of a block's salvos. It lasts even while the block has none.
-pub data Rules { is_held: Bool = false }
+import ./lineup { Lineup, Rules, Turn }
 
 pub data Block { turns: SortedMap<Turn, ()>, rules: Rules = Rules {} }
 
 // The salvos that name no block are kept as a block whose name is none.
-pub type Blocks { by_name: Map<Text?, Block>, fronts: SortedMap<Turn, ()> }
+pub type Blocks { by_name: Map<Text?, Block>, lineup: Lineup }
 
-pub fn Blocks.new() -> Blocks { Blocks { by_name: Map(), fronts: SortedMap.new() } }
+pub fn Blocks.new() -> Blocks { Blocks { by_name: Map(), lineup: Lineup.new() } }
 
 pub fn Blocks.first(self, name: Text?) -> Turn? { (try @by_name.get(name)).turns.first()?.key }
 
@@ -37,22 +28,15 @@ pub fn Blocks.set_rules(edit self, name: Text?, rules: Rules) {
 // A block is taken out to be changed, and then put back. One that wasn't here is empty.
 pub fn Blocks.take_out(edit self, name: Text?) -> Block {
   block = @by_name.swap_remove(name) else return Block { turns: SortedMap.new() }
-  if block.turns.first() is some(first) { _ = @fronts.remove(first.key) }
+  if block.turns.first() is some(first) { @lineup.remove(first.key) }
   block
 }
 
 pub fn Blocks.put_back(edit self, take name: Text?, take block: Block) {
-  if block.turns.first() is some(first) and not block.rules.is_held {
-    _ = @fronts.put(first.key, ())
-  }
-
+  if block.turns.first() is some(first) { @lineup.add(first.key, block.rules) }
   if not block.turns.is_empty() or block.rules != Rules {} { @by_name[name] = block }
 }
 
-pub fn Blocks.next_frame(self) -> Int? { @fronts.first()?.key.frame }
+pub fn Blocks.next_frame(self) -> Int? { @lineup.next_frame() }
 
-// The earliest salvo that's due at this frame.
-pub fn Blocks.next_due(self, now: Int) -> Turn? {
-  turn = (try @fronts.first()).key
-  if turn.frame <= now { turn } else { none }
-}
+pub fn Blocks.next_due(edit self, now: Int) -> Turn? { @lineup.next_due(now) }

@@ -7,9 +7,10 @@ must only panic explicitly
 import runs
 import sorted { SortedMap }
 import tasks
-import ./blocks { Blocks, Rules, Turn }
+import ./blocks { Blocks }
 import ./firing
 import ./house_time
+import ./lineup { Rules, Turn }
 import ./timecode
 
 // The claims on `fire_next` cover all that goes on air, as nothing else here can fire a salvo.
@@ -64,7 +65,13 @@ fn SalvoId.turn_at(self, time: HouseTime) -> Turn {
 pub type Outcome = fired(Ending) | fell_back(fallback: Text, ending: Ending) | skipped
 
 // What became of a salvo.
-pub data Report { id: SalvoId, name: Text, frames_late: Int, outcome: Outcome }
+pub data Report {
+  id: SalvoId,
+  name: Text,
+  frames_late: Int,  // It's only negative for a salvo that a hard out skips ahead of its time.
+  outcome: Outcome,
+  hit_hard_out: Bool = false,  // Whether it was skipped for its block's hard out.
+}
 
 // A line of a schedule's list.
 pub data WaitingSalvo { id: SalvoId, name: Text, at: HouseTime, block: Text?, is_held: Bool }
@@ -250,6 +257,20 @@ pub fn Schedule.release(edit self, block: Str, lead: Size) fails BlockError | Cl
   @blocks.set_rules(block, Rules { ..@blocks.rules(block), is_held: false })
 }
 
+// Has a block's salvos skipped once the clock reaches this time, which replaces any that it had.
+pub fn Schedule.set_hard_out(edit self, block: Str, at: HouseTime) fails BlockError | WrongRate {
+  @check_has_salvos(block)
+  @check_rate(at)
+  @blocks.set_rules(block, Rules { ..@blocks.rules(block), hard_out: at.frame_count() })
+}
+
+// Returns false if the block had no hard out.
+pub fn Schedule.clear_hard_out(edit self, block: Str) -> Bool {
+  rules = @blocks.rules(block)
+  @blocks.set_rules(block, Rules { ..rules, hard_out: none })
+  rules.hard_out is not none
+}
+
 fn Schedule.shift(edit self, name: Str, frames: Int) fails BlockError {
   // The others are between these two, so nothing can fail once a salvo has moved.
   if @blocks.first(name) is some(first)
@@ -297,7 +318,8 @@ pub fn Schedule.list(self) -> List<WaitingSalvo> {
   list
 }
 
-// The time of the earliest salvo that's waiting and isn't held.
+// The time of the earliest salvo that isn't held, or the hard out of a block with salvos waiting if
+// that's earlier.
 pub fn Schedule.next_time(self) -> HouseTime? {
   // Automation that sleeps until then misses no salvo, and wakes for one that's really there.
   claim every entry in @waiting.entries() {
@@ -313,7 +335,8 @@ pub fn Schedule.next_time(self) -> HouseTime? {
 }
 
 // Reads the house clock and deals with the earliest salvo that's due, or returns none if there
-// isn't one. It stops at one salvo, since takes can stall and the next needs a fresh reading.
+// isn't one. Those that are past a hard out come after all others. It stops at one salvo, since
+// takes can stall and the next needs a fresh reading.
 pub fn Schedule.fire_next(edit self) -> Report? fails ClockError | WrongRate
     uses HouseClock, Log, tasks {
   // Takes only run for one salvo, exactly as it was stored, and by the clock's latest reading.
@@ -352,7 +375,11 @@ pub fn Schedule.fire_next(edit self) -> Report? fails ClockError | WrongRate
 
   // The salvo leaves the schedule before any take runs, so nothing can bring it round again.
   salvo = @remove(turn.id) else panic("each turn is a waiting salvo's")
-  play(turn.id, salvo, now)
+  if @blocks.rules(salvo.block).is_out_at(now.frame_count()) {
+    skip_for_hard_out(turn.id, salvo, now)
+  } else {
+    play(turn.id, salvo, now)
+  }
 }
 
 fn Schedule.check_has_salvos(self, block: Str) fails BlockError {
@@ -371,6 +398,15 @@ fn read_clock() -> HouseTime fails ClockError {
     :no_signal | :malformed => fail :no_signal
     :timed_out | :canceled => fail :interrupted
   }
+}
+
+fn skip_for_hard_out(id: SalvoId, salvo: Salvo, now: HouseTime) -> Report {
+  block = salvo.block else panic("only a block has a hard out")
+  frames_late = now.frame_count() - salvo.at.frame_count()
+  Log.line(
+    "skipped salvo {salvo.name} for the hard out of block {block}: it was due at {salvo.at}, and is {frames_late} frames late"
+  )
+  Report { id, name: salvo.name, frames_late, outcome: :skipped, hit_hard_out: true }
 }
 
 fn play(id: SalvoId, salvo: Salvo, now: HouseTime) -> Report {

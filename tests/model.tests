@@ -1,7 +1,7 @@
 // Runs generated steps on a schedule and on a plain list, using only what the package's users see.
 
 import salvo {
-  BlockError, Fallback, HouseClock, HouseTime, Outcome, Salvo, SalvoId, Schedule, Timecode,
+  BlockError, Fallback, HouseClock, HouseTime, Report, Salvo, SalvoId, Schedule, Timecode,
   WaitingSalvo,
 }
 import sim
@@ -14,7 +14,7 @@ type Window = Int where 0 <= it < 3
 type FallbackWindow = Int where 0 <= it < 6
 type Control = program | preview | locked
 type Controls = List<Control> where it.size <= 3
-type Block = pre | post
+type Block = pre | half_time | post
 type Shift = Int where -4 <= it <= 4
 
 data Plan { slot: Slot, window: Window, controls: Controls, fallback: FallbackPlan?, block: Block? }
@@ -28,6 +28,8 @@ type Step =
   | move(Block, Shift)
   | hold(Block)
   | release(Block, now: Slot, lead: Window)
+  | set_hard_out(Block, Slot)
+  | clear_hard_out(Block)
 
 data Waiting { number: Int, slot: Int, plan: Plan }
 
@@ -35,6 +37,7 @@ data Waiting { number: Int, slot: Int, plan: Plan }
 type Model {
   waiting: List<Waiting> = [],
   held: Set<Block> = Set(),
+  hard_outs: Map<Block, Int> = Map(),
   air: Map<Text, Text>,
   changes: List<Text> = [],
 }
@@ -43,6 +46,12 @@ fn Model.by_time(self) -> List<Waiting> { @waiting.sorted_by(it => it.slot) }
 
 fn Model.is_held(self, it: Waiting) -> Bool { it.plan.block is some(block) and @held.has(block) }
 
+fn Model.hard_out(self, it: Waiting) -> Int? { @hard_outs.get(try it.plan.block) }
+
+fn Model.is_out(self, it: Waiting, now: Slot) -> Bool {
+  @hard_out(it) is some(slot) and now >= slot
+}
+
 fn Model.has(self, number: Int) -> Bool { @waiting.any(it => it.number == number) }
 
 fn Model.remove(edit self, number: Int) { @waiting.retain(it => it.number != number) }
@@ -50,10 +59,11 @@ fn Model.remove(edit self, number: Int) { @waiting.retain(it => it.number != num
 // Returns the number of the salvo that was dealt with, how late it was, and what became of it.
 fn Model.fire_next(edit self, now: Slot) -> (Int, Int, Text)? {
   by_time = @by_time()
-  Waiting { number, slot, plan } =
-    try by_time.first_where(it => it.slot <= now and not @is_held(it))
+  due = by_time.first_where(it => it.slot <= now and not @is_held(it) and not @is_out(it, now))
+  Waiting { number, slot, plan } = try (due else by_time.first_where(it => @is_out(it, now)))
   @remove(number)
   late = now - slot
+  if due is none { return (number, late, "skipped for the hard out") }
   if late <= plan.window {
     return (number, late, "fired, {@fire(plan.controls, "s{number}")}")
   }
@@ -64,7 +74,8 @@ fn Model.fire_next(edit self, now: Slot) -> (Int, Int, Text)? {
 }
 
 fn Model.next_slot(self) -> Int? {
-  @waiting.filter(it => not @is_held(it)).map(it => it.slot).min()
+  slots = @waiting.filter(it => not @is_held(it)).map(it => it.slot)
+  (slots + @waiting.filter_map(it => @hard_out(it))).min()
 }
 
 fn Model.has_salvos(self, block: Block) -> Bool { @waiting.any(it => it.plan.block == block) }
@@ -125,12 +136,14 @@ fn build(plan: Plan, number: Int) -> Salvo {
   built
 }
 
-fn describe(outcome: Outcome) -> Text {
-  match outcome {
+fn describe(report: Report) -> Text {
+  outcome = match report.outcome {
     :fired(ending) => "fired, {ending is :committed}"
     :fell_back(_, ending) => "fell back, {ending is :committed}"
     :skipped => "skipped"
   }
+
+  if report.hit_hard_out { "{outcome} for the hard out" } else { outcome }
 }
 
 // Returns whether a salvo was due.
@@ -139,7 +152,7 @@ fn fire_both(edit schedule: Schedule, edit model: Model, ids: [SalvoId], now: Sl
   logged = Log.lines.size
   report = schedule.fire_next()
   expected = model.fire_next(now)
-  expect report.map(it => (it.id, it.frames_late, describe(it.outcome)))
+  expect report.map(it => (it.id, it.frames_late, describe(it)))
     == expected.map(it => (ids[it.0], it.1, it.2))
   expect Log.lines.size == logged + if report?.outcome == :skipped { 1 } else { 0 }
   report is not none
@@ -186,6 +199,14 @@ test "a schedule agrees with a plain list, however the clock jumps" (steps: List
         } else {
           expect schedule.release(block.name, lead) fails BlockError.not_held(_)
         }
+        :set_hard_out(block, slot) => if model.has_salvos(block) {
+          schedule.set_hard_out(block.name, time(slot))
+          model.hard_outs[block] = slot
+        } else {
+          expect schedule.set_hard_out(block.name, time(slot)) fails BlockError.no_salvos(_)
+        }
+        :clear_hard_out(block) => expect schedule.clear_hard_out(block.name)
+          == (model.hard_outs.swap_remove(block) is not none)
       }
 
       expect Devices.changes == model.changes and Devices.states == model.air
