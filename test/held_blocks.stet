@@ -1,0 +1,96 @@
+// Fires 50,000 salvos through the built package, alone and then beside 50,000 that are held, which
+// mustn't slow them. The held ones are then skipped for their hard outs.
+
+import salvo { HouseClock, HouseTime, Salvo, Schedule }
+import system
+
+const count = 50_000
+
+shared port Studio = StudioState { set_frame, frame }
+
+type StudioState { now: Int = 0 }
+
+fn StudioState.set_frame(edit self, now: Int) { @now = now }
+fn StudioState.frame(self) -> Int { @now }
+
+type StudioClock {}
+
+StudioClock is HouseClock {
+  fn now(self) -> HouseClock.now { :reading(at(Studio.frame())) }
+}
+
+// Keeps 50,000 lines out of the test's output.
+type QuietLog {}
+
+QuietLog is Log {
+  forward is_enabled
+  fn line(self, _line: LogLine) {}
+  fn record(self, _record: system.LogRecord) {}
+}
+
+fn at(frame: Int) -> HouseTime {
+  HouseTime.from_frame_count(:fps_25, frame) else panic("it's on day 0")
+}
+
+// The held salvos are all overdue by the time that the others start.
+fn add_held(edit schedule: Schedule, blocks: Int) {
+  for index in 0..count {
+    block = "block {index % blocks}"
+    _ = schedule.add(Salvo { name: "held", at: at(index), window: 0, takes: [], block })
+  }
+
+  for index in 0..blocks {
+    schedule.hold("block {index}")
+    schedule.set_hard_out("block {index}", at(2 * count - 1 - index))
+  }
+}
+
+// Returns how long it took. Each has to fire on its own frame.
+fn fire_others(edit schedule: Schedule) -> Duration {
+  for frame in count..2 * count {
+    _ = schedule.add(Salvo { name: "other", at: at(frame), window: 0, takes: [] })
+  }
+
+  start = Clock.monotonic()
+  for frame in count..2 * count {
+    Studio.set_frame(frame)
+    if schedule.next_time() is none or schedule.fire_next()?.outcome != :fired(:committed) {
+      panic("a salvo didn't fire on its own frame")
+    }
+  }
+
+  Clock.monotonic() - start
+}
+
+fn skip_held(edit schedule: Schedule) -> Duration {
+  start = Clock.monotonic()
+  for index in 0..count {
+    report = schedule.fire_next() else panic("a held salvo was lost")
+    if not report.hit_hard_out or report.frames_late != Studio.frame() - index {
+      panic("a held salvo wasn't skipped in its turn")
+    }
+  }
+
+  if not schedule.is_empty() { panic("a salvo was repeated") }
+  Clock.monotonic() - start
+}
+
+fn main() {
+  with Studio = StudioState {}, Log = QuietLog {} {
+    with HouseClock = StudioClock {} {
+      alone = salvo.with_schedule(:fps_25, (edit schedule) => fire_others(edit schedule))
+
+      // This allows for a busy machine. To look at each held salvo would take 1,000 times as long.
+      limit = alone * 10 + 1s
+      for blocks in [1, count] {
+        salvo.with_schedule(:fps_25, (edit schedule) => {
+          add_held(edit schedule, blocks)
+          firing = fire_others(edit schedule)
+          skipping = skip_held(edit schedule)
+          Console.print("{blocks} blocks: firing {firing} ({alone} alone), skipping {skipping}")
+          if firing > limit or skipping > limit { panic("held salvos slowed the schedule") }
+        })
+      }
+    }
+  }
+}
