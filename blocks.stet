@@ -4,12 +4,45 @@
 must only panic explicitly
 
 import sorted { SortedMap }
-import ./lineup { Lineup, Rules, Turn }
+import ./lineup { Lineup, Rules, Turn, due_from, is_due, rank }
 
 pub data Block { turns: SortedMap<Turn, ()>, rules: Rules = Rules {} }
 
 // The salvos that name no block are kept as a block whose name is none.
 pub type Blocks { by_name: Map<Text?, Block>, lineup: Lineup }
+  claim every _, block in @by_name { block.turns.is_valid() }
+  claim every a: Text?, b: Text?, turn: Turn {
+    if @has(a, turn) and @has(b, turn) { a == b }
+  }
+
+  // The lineup has each block's first turn, and no other.
+  claim every name: Text?, turn: Turn {
+    if @has(name, turn) {
+      any first: Turn {
+        @has(name, first) and first <= turn and @lineup.get(first) == @rules(name)
+      }
+    }
+  }
+
+  claim every turn: Turn {
+    if @lineup.get(turn) is not none {
+      any name: Text? { @is_first(name, turn) }
+    }
+  }
+
+spec fn Blocks.is_first(self, name: Text?, turn: Turn) -> Bool {
+  @has(name, turn) and every other: Turn {
+    if @has(name, other) { turn <= other }
+  }
+}
+
+pub spec fn Blocks.has(self, name: Text?, turn: Turn) -> Bool {
+  @by_name.get(name) is some(block) and block.turns.value_of(turn) is not none
+}
+
+pub spec fn Blocks.is_same_at(self, other: Blocks, name: Text?) -> Bool {
+  identical(@by_name.get(name), other.by_name.get(name))
+}
 
 pub fn Blocks.new() -> Blocks { Blocks { by_name: Map(), lineup: Lineup.new() } }
 
@@ -20,6 +53,12 @@ pub fn Blocks.last(self, name: Text?) -> Turn? { (try @by_name.get(name)).turns.
 pub fn Blocks.rules(self, name: Text?) -> Rules { @by_name.get(name)?.rules else Rules {} }
 
 pub fn Blocks.set_rules(edit self, name: Text?, rules: Rules) {
+  claim every other: Text? {
+    @rules(other) == if other == name { rules } else { (old self).rules(other) }
+  }
+
+  claim every other: Text?, turn: Turn { @has(other, turn) == (old self).has(other, turn) }
+
   var block = @take_out(name)
   block.rules = rules
   @put_back(name, block)
@@ -27,16 +66,59 @@ pub fn Blocks.set_rules(edit self, name: Text?, rules: Rules) {
 
 // A block is taken out to be changed, and then put back. One that wasn't here is empty.
 pub fn Blocks.take_out(edit self, name: Text?) -> Block {
+  claim result.turns.is_valid() and result.rules == (old self).rules(name)
+  claim every turn: Turn { result.turns.has(turn) == (old self).has(name, turn) }
+  claim not @by_name.has(name)
+  claim every other: Text? { other == name or @is_same_at(old self, other) }
+
   block = @by_name.swap_remove(name) else return Block { turns: SortedMap.new() }
   if block.turns.first() is some(first) { @lineup.remove(first.key) }
   block
 }
 
 pub fn Blocks.put_back(edit self, take name: Text?, take block: Block) {
+  proved require block.turns.is_valid() and not @by_name.has(name)
+  proved require every other: Text?, turn: Turn {
+    not (block.turns.has(turn) and @has(other, turn))
+  }
+
+  claim @rules(old name) == old block.rules
+  claim every turn: Turn { @has(old name, turn) == (old block).turns.has(turn) }
+  claim every other: Text? { other == old name or @is_same_at(old self, other) }
+
   if block.turns.first() is some(first) { @lineup.add(first.key, block.rules) }
-  if not block.turns.is_empty() or block.rules != Rules {} { @by_name[name] = block }
+  if not block.turns.is_empty() or block.rules != (Rules {}) { @by_name[name] = block }
 }
 
-pub fn Blocks.next_frame(self) -> Int? { @lineup.next_frame() }
+pub fn Blocks.next_frame(self) -> Int? {
+  claim every name: Text?, turn: Turn {
+    if @has(name, turn) and due_from(turn, @rules(name)) is some(frame) {
+      result is some(next) and next <= frame
+    }
+  }
 
-pub fn Blocks.next_due(edit self, now: Int) -> Turn? { @lineup.next_due(now) }
+  claim if result is not none {
+    any name: Text?, turn: Turn { @has(name, turn) and due_from(turn, @rules(name)) == result }
+  }
+
+  @lineup.next_frame()
+}
+
+pub fn Blocks.next_due(edit self, now: Int) -> Turn? {
+  claim identical(@by_name, old @by_name)
+  claim if result is some(chosen) {
+    any name: Text? { @has(name, chosen) and is_due(chosen, @rules(name), now) }
+  }
+
+  claim every name: Text?, turn: Turn {
+    if @has(name, turn) and is_due(turn, @rules(name), now) {
+      result is some(chosen) and every its: Text? {
+        if @has(its, chosen) {
+          rank(chosen, @rules(its), now) <= rank(turn, @rules(name), now)
+        }
+      }
+    }
+  }
+
+  @lineup.next_due(now)
+}
