@@ -46,9 +46,23 @@ pub spec fn Blocks.is_same_at(self, other: Blocks, name: Text?) -> Bool {
 
 pub fn Blocks.new() -> Blocks { Blocks { by_name: Map(), lineup: Lineup.new() } }
 
-pub fn Blocks.first(self, name: Text?) -> Turn? { (try @by_name.get(name)).turns.first()?.key }
+pub fn Blocks.first(self, name: Text?) -> Turn? {
+  claim if result is some(first) { @has(name, first) }
+  claim every turn: Turn {
+    if @has(name, turn) { result is some(first) and first <= turn }
+  }
 
-pub fn Blocks.last(self, name: Text?) -> Turn? { (try @by_name.get(name)).turns.last()?.key }
+  (try @by_name.get(name)).turns.first()?.key
+}
+
+pub fn Blocks.last(self, name: Text?) -> Turn? {
+  claim if result is some(last) { @has(name, last) }
+  claim every turn: Turn {
+    if @has(name, turn) { result is some(last) and turn <= last }
+  }
+
+  (try @by_name.get(name)).turns.last()?.key
+}
 
 pub fn Blocks.rules(self, name: Text?) -> Rules { @by_name.get(name)?.rules else Rules {} }
 

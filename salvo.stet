@@ -113,6 +113,22 @@ pub unique type Schedule {
       and entry.key.schedule == @identity
   }
 
+  // The blocks have the turn of each waiting salvo, and no other.
+  claim every id: SalvoId {
+    if @waiting.get(id) is some(salvo) { @blocks.has(salvo.block, id.turn_at(salvo.at)) }
+  }
+
+  claim every name: Text?, turn: Turn {
+    if @blocks.has(name, turn) {
+      @waiting.get(turn.id) is some(salvo)
+        and salvo.block == name
+        and turn == turn.id.turn_at(salvo.at)
+    }
+  }
+
+  // A salvo that has no block is never held, and has no hard out.
+  claim @blocks.rules(none) == Rules {}
+
   claim every pub method { @identity == old @identity }
 
   // A salvo that has left the schedule never comes back.
@@ -134,6 +150,23 @@ spec fn others_still_wait(before: Schedule, after: Schedule, id: SalvoId) -> Boo
   }
 }
 
+// Whether each block has the same hold and hard out in both.
+spec fn rules_stay(before: Schedule, after: Schedule) -> Bool {
+  every name: Text? { after.blocks.rules(name) == before.blocks.rules(name) }
+}
+
+spec fn Schedule.is_held(self, salvo: Salvo) -> Bool { @blocks.rules(salvo.block).is_held }
+
+spec fn Schedule.hard_out(self, salvo: Salvo) -> Int? { @blocks.rules(salvo.block).hard_out }
+
+spec fn Schedule.is_out(self, salvo: Salvo, now: HouseTime) -> Bool {
+  @hard_out(salvo) is some(frame) and now.frame_count() >= frame
+}
+
+spec fn Schedule.may_start(self, salvo: Salvo, now: HouseTime) -> Bool {
+  now.frame_count() >= salvo.at.frame_count() and not @is_held(salvo) and not @is_out(salvo, now)
+}
+
 // Runs `work` with an empty schedule, which lasts until it returns or fails. Any salvos that are
 // still waiting then are dropped and logged. The ports that takes use have to be provided around
 // this call.
@@ -142,23 +175,28 @@ pub fn with_schedule<R: Owned, E>(rate: Rate, work: scope fn(edit Schedule) -> R
   claim Schedule.close called
 
   identity = new_identity()
-  runs.keeping(() => {
-    var schedule = Schedule {
-      rate,
-      identity,
-      waiting: SortedMap.new(),
-      blocks: Blocks.new(),
-      added: 0,
-    }
+  runs.keeping(() => run_and_close(rate, identity, (edit schedule) => work(edit schedule)))
+}
 
-    result = work(edit schedule) catch failure {
-      schedule.close()
-      fail failure
-    }
+fn run_and_close<R: Owned, E>(rate: Rate, identity: Int, work: fn(edit Schedule) -> R fails E) -> R
+    fails E {
+  claim Schedule.close called
 
+  var schedule = Schedule {
+    rate,
+    identity,
+    waiting: SortedMap.new(),
+    blocks: Blocks.new(),
+    added: 0,
+  }
+
+  result = work(edit schedule) catch failure {
     schedule.close()
-    result
-  })
+    fail failure
+  }
+
+  schedule.close()
+  result
 }
 
 // Returns a number that no other call does, since a run's number is a fresh key from the runtime.
@@ -182,6 +220,7 @@ fn Schedule.close(take self) {
 // Stores a salvo. If its time has already passed, it's simply late.
 pub fn Schedule.add(edit self, take salvo: Salvo) -> SalvoId fails WrongRate {
   claim fails == (old salvo.at.timecode.rate != @rate)
+  claim rules_stay(old self, self)
   claim if succeeds {
     not (old self).has(result)
       and not (old self).is_over(result)
@@ -212,11 +251,15 @@ pub fn Schedule.add(edit self, take salvo: Salvo) -> SalvoId fails WrongRate {
 // Withdraws a salvo along with its fallback. Returns false if it wasn't waiting here.
 pub fn Schedule.cancel(edit self, id: SalvoId) -> Bool {
   claim result == (old self).has(id) and not @has(id) and others_still_wait(old self, self, id)
+  claim rules_stay(old self, self)
 
   @remove(id) is not none
 }
 
 fn Schedule.remove(edit self, id: SalvoId) -> Salvo? {
+  claim identical(result, (old self).waiting.get(id))
+  claim not @has(id) and others_still_wait(old self, self, id) and rules_stay(old self, self)
+
   salvo = try @waiting.remove(id)
   var block = @blocks.take_out(salvo.block)
   _ = block.turns.remove(id.turn_at(salvo.at))
@@ -236,6 +279,20 @@ pub fn Schedule.is_empty(self) -> Bool {
 
 // The salvos that are waiting, by time and then in the order that they were added.
 pub fn Schedule.list(self) -> List<WaitingSalvo> {
+  claim every line in result {
+    @waiting.get(line.id) is some(salvo)
+      and (line.name, line.at, line.block, line.is_held)
+        == (salvo.name, salvo.at, salvo.block, @is_held(salvo))
+  }
+
+  claim every entry in @waiting.entries() {
+    any line in result { line.id == entry.key }
+  }
+
+  claim every i in 1..result.size {
+    result[i - 1].id.turn_at(result[i - 1].at) < result[i].id.turn_at(result[i].at)
+  }
+
   var list = @waiting.iter().map((id, salvo) => WaitingSalvo {
     id,
     name: salvo.name,
@@ -244,24 +301,60 @@ pub fn Schedule.list(self) -> List<WaitingSalvo> {
     is_held: @blocks.rules(salvo.block).is_held,
   })
 
+  prove every i in 0..list.size {
+    every j in 0..list.size { i == j or list[i].id != list[j].id }
+  }
+
   list.sort_by(entry => entry.id.turn_at(entry.at))
+  prove every i in 0..list.size {
+    every j in 0..list.size { i == j or list[i].id != list[j].id }
+  }
+
   list
 }
 
 // The time of the earliest salvo that isn't held, or the hard out of a block with salvos waiting if
 // that's earlier.
 pub fn Schedule.next_time(self) -> HouseTime? {
-  // Automation that sleeps until then misses no salvo, and wakes for one that's really there.
+  // Automation that sleeps until then misses no salvo or hard out, and wakes for a real one.
   claim every entry in @waiting.entries() {
-    result is some(time) and not house_time.is_earlier(entry.value.at, time)
+    @is_held(entry.value)
+      or (result is some(time) and not house_time.is_earlier(entry.value.at, time))
+  }
+
+  claim every entry in @waiting.entries() {
+    if @hard_out(entry.value) is some(frame) {
+      result is some(time) and time.frame_count() <= frame
+    }
   }
 
   claim if result is some(time) {
-    any entry in @waiting.entries() { entry.value.at == time }
+    time.timecode.rate == @rate and any entry in @waiting.entries() {
+      (entry.value.at == time and not @is_held(entry.value))
+        or @hard_out(entry.value) == time.frame_count()
+    }
   }
 
-  time = HouseTime.from_frame_count(@rate, try @blocks.next_frame())
-  time else panic("the frame was counted from a time")
+  prove every entry in @waiting.entries() {
+    @blocks.has(entry.value.block, entry.key.turn_at(entry.value.at))
+  }
+
+  frame = try @blocks.next_frame()
+  time = HouseTime.from_frame_count(@rate, frame) else panic("the frame was counted from a time")
+  prove every entry in @waiting.entries() {
+    (entry.value.at.frame_count() < frame) == house_time.is_earlier(entry.value.at, time)
+      and (entry.value.at.frame_count() == frame) == (entry.value.at == time)
+  } by {
+    house_time.frame_counts_follow_the_calendar(entry.value.at, time)
+    house_time.frame_counts_follow_the_calendar(time, entry.value.at)
+  }
+
+  prove any id: SalvoId {
+    @waiting.get(id) is some(salvo)
+      and ((salvo.at.frame_count() == frame and not @is_held(salvo)) or @hard_out(salvo) == frame)
+  }
+
+  time
 }
 
 // Reads the house clock and deals with the earliest salvo that's due, or returns none if there
@@ -276,24 +369,41 @@ pub fn Schedule.fire_next(edit self) -> Report? fails ClockError | WrongRate
       and last HouseClock.now returned :reading(now)
   }
 
-  // That salvo is then over, and no other is lost.
-  claim if succeeds and result is some(report) {
-    play(report.id) returned report
-      and @is_over(report.id)
-      and others_still_wait(old self, self, report.id)
-  } else {
-    play never called and identical(self, old self)
+  // Nothing of a block starts while it's held, or once the clock has reached its hard out.
+  claim before play(_, salvo, now) { (old self).may_start(salvo, now) }
+
+  // A salvo is only skipped for a hard out that's been reached.
+  claim before skip_for_hard_out(id, salvo, now) {
+    identical((old self).waiting.get(id), some(salvo))
+      and last HouseClock.now returned :reading(now)
+      and (old self).is_out(salvo, now)
   }
 
-  // No salvo that's due is passed over.
+  // That salvo is then over, and no other is lost.
+  claim rules_stay(old self, self)
+  claim if succeeds and result is some(report) {
+    @is_over(report.id)
+      and others_still_wait(old self, self, report.id)
+      and if report.hit_hard_out {
+        skip_for_hard_out(report.id) returned report and play never called
+      } else {
+        play(report.id) returned report and skip_for_hard_out never called
+      }
+  } else {
+    play never called and skip_for_hard_out never called and identical(@waiting, old @waiting)
+  }
+
+  // No salvo that's due is passed over, and the skips for hard outs come last.
   claim HouseClock.now called
   claim every HouseClock.now() returned answer {
     if answer is :reading(now) and now.timecode.rate == @rate {
       succeeds and every entry in (old self).waiting.entries() {
-        if entry.value.at.frame_count() <= now.frame_count() {
+        is_out = (old self).is_out(entry.value, now)
+        if is_out or (old self).may_start(entry.value, now) {
           result is some(report)
             and (old self).waiting.get(report.id) is some(salvo)
-            and report.id.turn_at(salvo.at) <= entry.key.turn_at(entry.value.at)
+            and (report.hit_hard_out, report.id.turn_at(salvo.at))
+              <= (is_out, entry.key.turn_at(entry.value.at))
         }
       }
     }
@@ -305,6 +415,9 @@ pub fn Schedule.fire_next(edit self) -> Report? fails ClockError | WrongRate
 
   // The salvo leaves the schedule before any take runs, so nothing can bring it round again.
   salvo = @remove(turn.id) else panic("each turn is a waiting salvo's")
+  prove (old @blocks).has(salvo.block, turn) and turn == turn.id.turn_at(salvo.at)
+  prove lineup.is_due(turn, @blocks.rules(salvo.block), now.frame_count())
+  proof house_time.frame_counts_follow_the_calendar(now, salvo.at)
   if @blocks.rules(salvo.block).is_out_at(now.frame_count()) {
     skip_for_hard_out(turn.id, salvo, now)
   } else {
@@ -327,6 +440,10 @@ fn read_clock() -> HouseTime fails ClockError {
 }
 
 fn skip_for_hard_out(id: SalvoId, salvo: Salvo, now: HouseTime) -> Report {
+  claim result.id == id and result.name == salvo.name
+  claim result.frames_late == now.frame_count() - salvo.at.frame_count()
+  claim result.outcome is :skipped and result.hit_hard_out and Log.line called
+
   block = salvo.block else panic("only a block has a hard out")
   frames_late = now.frame_count() - salvo.at.frame_count()
   Log.line(
@@ -340,7 +457,7 @@ fn play(id: SalvoId, salvo: Salvo, now: HouseTime) -> Report {
   proved require now.timecode.rate == salvo.at.timecode.rate
     and not house_time.is_earlier(now, salvo.at)
 
-  claim result.id == id and result.name == salvo.name
+  claim result.id == id and result.name == salvo.name and not result.hit_hard_out
   claim result.frames_late == now.frame_count() - salvo.at.frame_count()
   claim (result.outcome is :fired(_)) == (result.frames_late <= salvo.window)
   claim (result.outcome is :skipped) == is_past_every_window(salvo, result.frames_late)
