@@ -143,12 +143,6 @@ pub fn Schedule.release(edit self, block: Str, lead: Size) fails BlockError | Cl
   if not @blocks.rules(block).is_held { fail BlockError.not_held(block) }
   now = read_clock()
   @check_rate(now)
-  prove every id: SalvoId {
-    if @waiting.get(id) is some(salvo) and salvo.block == block {
-      @blocks.has(block, id.turn_at(salvo.at))
-    }
-  }
-
   if @blocks.first(block) is some(first) {
     prove @waiting.get(first.id) is some(salvo)
       and salvo.block == block

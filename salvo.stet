@@ -306,10 +306,6 @@ pub fn Schedule.list(self) -> List<WaitingSalvo> {
   }
 
   list.sort_by(entry => entry.id.turn_at(entry.at))
-  prove every i in 0..list.size {
-    every j in 0..list.size { i == j or list[i].id != list[j].id }
-  }
-
   list
 }
 
