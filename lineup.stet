@@ -88,6 +88,7 @@ pub fn Lineup.next_frame(self) -> Int? {
 
 // The earliest salvo that's due and may start, or else the earliest that's past its hard out.
 pub fn Lineup.next_due(edit self, now: Int) -> Turn? {
+  claim terminates
   claim @is_same_as(old self)
   claim if result is some(chosen) { @get(chosen) is some(rules) and is_due(chosen, rules, now) }
   claim every turn: Turn {
@@ -100,12 +101,14 @@ pub fn Lineup.next_due(edit self, now: Int) -> Turn? {
 
   // The clock may have jumped back.
   while @out.hard_outs.last()?.key is some((hard_out, turn)) and hard_out > now {
+    decreases @out.hard_outs.size
     invariant @is_same_as(old self)
 
     @reopen(turn)
   }
 
   while @open.unheld.first() is some(first) and first.key.frame <= now {
+    decreases @open.unheld.size
     invariant @is_same_as(old self) and @out.is_all_out_at(now)
 
     if not first.value.is_out_at(now) { return first.key }
@@ -114,6 +117,7 @@ pub fn Lineup.next_due(edit self, now: Int) -> Turn? {
 
   // This comes last so that no salvo that can start has to wait for it.
   while @open.hard_outs.first()?.key is some((hard_out, turn)) and hard_out <= now {
+    decreases @open.hard_outs.size
     invariant @is_same_as(old self) and @out.is_all_out_at(now)
     invariant every other: Turn {
       if @open.unheld.has(other) { other.frame > now }
