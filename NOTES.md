@@ -2,6 +2,7 @@
 
 ## Open questions about the spec
 - **Does a hard out stay reached if the clock then jumps back before it?** It doesn't. Like a window, it goes by the latest reading, so salvos that haven't been skipped yet wait again, and can fire. The alternative is to remember that it was reached, and then one bad reading would cost a block all of its salvos.
+- **Does rule 7 cover a program's own takes?** Only those that name their `control`, as `devices.change` and copies of it do. The package can't see what any other handler sets, so it runs that undo as before, even if it calls a change's undo.
 
 ## Rules that must always hold
 1. A timecode that's turned into a frame count and back is the same timecode, at drop-frame rates too.
@@ -31,7 +32,7 @@
 - A drop-frame timecode may be written with colons or semicolons. At any other rate a semicolon is refused.
 - A take that fails doesn't bring on the fallback.
 - An undo that fails doesn't stop the others. The salvo needs an operator, and the report names the takes to check.
-- Once a control has been found changed, the undos of the salvo's earlier changes of it don't read it again, and fail with the same reason. A device that refuses an undo or doesn't answer hasn't been found changed.
+- Once a control has been found changed, the undos of the salvo's earlier changes of it don't read it again, and fail with the same reason. A device that refuses an undo or doesn't answer hasn't been found changed, unless it gives that very reason, "it has since been changed to …".
 - A program has to isolate each schedule from other code's panics. One in the same unit of work stops a salvo where it is, with no undos and no report, and the waiting salvos aren't logged.
 - A take that fails isn't undone by the rollback. If `devices.change` gets no answer, it tries to set the old state back, and the salvo needs an operator either way.
 - A take or an undo that returns as usual after a cancel or a deadline has cut one of its waits short counts as failed, and needs an operator, since it may be half done.

@@ -1,5 +1,5 @@
 # salvo
-A Stet package that fires salvos of broadcast takes on exact timecodes. A salvo that has missed its lateness window gives way to its fallback, or is skipped and logged if it has none or that's too late as well. If a take fails, the takes before it are undone in reverse order.
+A Stet package that fires salvos of broadcast takes on exact timecodes. A salvo that has missed its lateness window gives way to its fallback, or is skipped and logged if it has none or that's too late as well. If a take fails, the takes before it are undone in reverse order. When a live item overruns, a block of salvos can be held, released and moved.
 
 Add it with `stet add DIR studio/salvo`, and put `may use tasks, Log, Clock` below its entry in package.stet. Only the fake house clock uses `Clock`.
 
@@ -23,7 +23,7 @@ fn play_news() {
       fallback: Fallback { name: "slate", window: 150, takes: [change("program", "slate")] },
     })
 
-    while schedule.next_time() is not none {
+    while not schedule.is_empty() {
       // Salvos wait out a gap in the clock's signal. Any other failure drops them, and logs that.
       due = schedule.fire_next() catch ClockError.no_signal { none }
       if due is some(report) { show(report) } else { _ = tasks.sleep(2ms) }
@@ -47,7 +47,8 @@ Your program provides two ports around `with_schedule`: `salvo.HouseClock`, whic
 |-|-|
 | `schedule.add(salvo)` | Stores a salvo, and returns its id for this schedule's `has` and `cancel`. Any other schedule returns false for that id, and ids from different schedules are never equal. |
 | `schedule.fire_next()` | Reads the clock, and deals with the earliest salvo that's due. Call it until it returns none, at least once a frame. |
-| `schedule.next_time()` | Returns the time of the earliest salvo that's waiting. |
+| `schedule.next_time()` | Returns the time of the earliest salvo that isn't held, or the hard out of a block with salvos waiting if that's earlier. |
+| `schedule.is_empty()`, `schedule.list()` | Say whether nothing is waiting, and list what is, by time and then in the order added. Both count held salvos. Each line has `id`, `name`, the current time `at`, `block` and `is_held`. |
 | `devices.change(control, state)` | Makes a take whose undo restores the state that it replaced, unless the control has been changed again. |
 | `Take { name, run, undo }` | Makes a take from your own handlers, which may use any port. `undo` is given the text that `run` returned. Either can fail with a `Fault`. |
 | `timecode.frame_count()`, `Timecode.from_frame_count(rate, count)` | Convert to and from frames since midnight. The rates go from 23.976 to 60, with drop-frame at 29.97 and 59.94. |
@@ -55,7 +56,7 @@ Your program provides two ports around `with_schedule`: `salvo.HouseClock`, whic
 
 A salvo or a fallback that fires has one of three endings. `:committed` means that every take is on air, and `:rolled_back` that none is. `:needs_operator` names the takes that may have been left on air, because one went unanswered, was cut short or panicked, or an undo failed. **Raise an alarm for that one.**
 
-Before a `devices.change` is undone, its control is read. If it shows any state but the one that the change set, nothing is sent, and the undo fails with a reason that gives that state. If it can't be read, the old state is sent. Someone else's change can't be seen if it's to the same state, or if it comes between the read and the undo. Once a control has been found changed, it's sent nothing more, and the salvo's earlier changes of it count as failed undos too. The rollback knows those by their `control`, so to adapt a change, write `Take { ..change(…), name: "fade" }`. If you replace its `undo`, call the old one and pass its fault on.
+Before a `devices.change` is undone, its control is read. If it shows any state but the one that the change set, nothing is sent, and the undo fails with a reason that gives that state. If it can't be read, the old state is sent. Someone else's change can't be seen if it's to the same state, or if it comes between the read and the undo. Once a control has been found changed, it's sent nothing more, and the salvo's earlier changes of it count as failed undos too. The rollback knows those by their `control`, so to adapt a change, write `Take { ..change(…), name: "fade" }`. If you replace its `undo`, call the old one and pass its fault on. **A take of your own that only calls a change's handlers has to set `control` too,** or the rollback can't tell what it sets.
 
 For a rollback to work, your program has to see to these:
 - A `Devices` provider reads a state back just as it was set. One that's sent "remote" and reads back "REMOTE" makes the control look changed, so the take stays on air.
@@ -63,6 +64,46 @@ For a rollback to work, your program has to see to these:
 - Handlers and providers have their own time limits, and don't wait inside `as_cleanup`. The package only limits an undo after a cancel or a deadline, and can't limit one that's in a cleanup of its own.
 
 After a cancel or a deadline, a salvo's undos share 5 seconds, and one that overruns its share is reported as failed. To allow longer, write `tasks.uncanceled(30s, () => schedule.fire_next())`. The salvo then carries on through a cancel or an outer deadline, with 30 seconds for its takes and undos before those 5 begin. Have your loop test `tasks.is_canceled()`, since that call no longer fails when it's interrupted from outside.
+
+## When a live item overruns
+Give the salvos that follow it a block, as in `Salvo { name: "break", …, block: "after the final" }`. Hold that, and release it when the item ends. The other salvos go on firing meanwhile. Here `Match` is a port of your own.
+
+```stet
+fn play_after_match(edit schedule: Schedule, block: Str) {
+  schedule.hold(block)
+  schedule.set_hard_out(block, at("22:00:00;00"))  // What doesn't fit before the news is skipped.
+  var is_held = true
+
+  // `next_time` won't do here, since it can be none while salvos are held.
+  while not schedule.is_empty() {
+    // A release that finds no signal changes nothing, so it's tried again.
+    due = {
+      if is_held and Match.is_over() {
+        schedule.release(block, 60)  // Its first salvo is then 60 frames from now.
+        is_held = false
+      }
+
+      schedule.fire_next()
+    } catch ClockError.no_signal {
+      none
+    }
+
+    if due is some(report) { show(report) } else { _ = tasks.sleep(2ms) }
+  }
+}
+```
+
+| Call | What it does |
+|-|-|
+| `schedule.move(block, frames)` | Shifts the block's waiting salvos by real frames, later or, if negative, earlier. Their windows go by their new times, so one that's moved into the past is late. Their ids still work, but no longer sort by time. A salvo that's added afterwards has the time it's given. |
+| `schedule.hold(block)` | Keeps them waiting, however late it gets. They can still be moved or canceled. |
+| `schedule.release(block, lead)` | Reads the clock, ends the hold, and moves the block so that its earliest salvo is `lead` frames after that reading. It fires nothing itself. |
+| `schedule.set_hard_out(block, time)` | Once the clock reads that time or later, the block's salvos are skipped and logged, held or not, after any others that are due. Their reports are `:skipped` with `hit_hard_out` set, and `frames_late` may be negative. The time doesn't move with the block, and replaces any that it had. |
+| `schedule.clear_hard_out(block)` | Removes the hard out, and returns false if there wasn't one. |
+
+A call that's refused changes nothing. It fails with a `BlockError` if you move, hold or set a hard out for a block with no waiting salvos, release one that isn't held, or would take a salvo beyond the days that an i32 can number. A release can also fail as `fire_next` does, and a hard out with `WrongRate`.
+
+**Don't reuse a block's name** unless you've released it and cleared its hard out. Both outlast the block's salvos, and cover any that are added later. So if tomorrow's salvos join tonight's block, a hard out that has passed skips them all at once, and a hold that was left on keeps them from ever firing. A name that includes the date is safest.
 
 ## Testing your automation
 `with salvo, devices` gives a test a fake house clock and fake devices. The clock runs in simulated time once it's `set`, and can `lose_signal`. A control can work, be slow, refuse or go silent.
@@ -88,13 +129,21 @@ test "a locked logo takes the live report off air again" with salvo, devices {
 - `nearest` picks the closest day. At the same rate it always finds one, unless it starts from the first or last day that an i32 can number.
 
 **The schedule**
-- No salvo or fallback fires before the clock's latest reading has reached its day and timecode.
+- No salvo or fallback fires before the clock's latest reading has reached its current day and timecode.
 - A salvo is dealt with at most once, and never after it's canceled.
 - A schedule never gives out an id twice, and only holds ids that carry its own identity. That no two schedules have the same identity is only tested.
-- A salvo is played exactly as it was stored. Within its window its own takes are fired, and after that its fallback's, unless it's past the fallback's window too. Then, or if it's late and has no fallback, it runs nothing, and a line is logged. The report says which of these happened.
-- If the clock gives a reading at the schedule's rate and a salvo is due, the earliest one is dealt with, and the others stay as they were. Of those that tie, it's the one that was added first.
-- `next_time` is the time of the earliest salvo that's waiting, and is none only if there isn't one.
+- A salvo that a hard out doesn't skip is played exactly as it was stored, apart from its moves. Within its window its own takes are fired, and after that its fallback's, unless it's past the fallback's window too. Then, or if it's late and has no fallback, it runs nothing, and a line is logged. The report says which of these happened.
+- If the clock gives a reading at the schedule's rate and a salvo is due that's neither held nor past its hard out, the earliest such one is dealt with, and the others stay as they were. Of those that tie, it's the one that was added first.
+- `next_time` is the earliest among the times of the salvos that aren't held and the hard outs of the blocks with salvos waiting, and is none only if there are none of those.
+- `list` has each waiting salvo once, in order, with its name, current time, block and hold. `is_empty` is true exactly when none is waiting.
 - When `with_schedule` returns or fails with salvos still waiting, a line is logged.
+
+**Blocks**
+- Nothing of a block starts while it's held, or while the clock's latest reading is at or past its hard out.
+- A salvo is only skipped for a hard out that the clock has reached. When no other salvo is due, the earliest of those is, and its report says so and a line is logged.
+- A move or a release shifts each of the block's waiting salvos by the same number of frames, and changes nothing else about them or any other salvo. None is lost or repeated. After a release, the earliest is exactly the lead after the clock's reading.
+- A hold or a hard out is only changed by the call that sets or ends it for that block, so it outlasts the block's salvos.
+- A call on a block is refused exactly in the cases above, and then changes nothing. Which reason it gives is only tested.
 
 **Takes**
 - Takes are started in order, and none after one has failed. Each earlier take's undo is then started once, newest first, with what that take returned, unless a newer undo has found its control changed. Then it isn't started, and counts as failed.
@@ -106,9 +155,10 @@ test "a locked logo takes the live report off air again" with salvo, devices {
 The proofs suppose that your handlers don't themselves fire salvos, and that a panic or a limit elsewhere doesn't stop the call midway. They can't know that your clock is right, that a device tells the truth, or that your undo really undoes its take. The rates are proved against a second description of the standard, in timecode.stet.
 
 ## What's only tested
-- The last step to a handler: that starting a take calls its `run` and starting an undo calls its `undo`, that their results, faults and panics are passed back, that one which is cut short counts as failed, and that `devices.change` joins its code to those two correctly. Generated schedules are also compared with a plain model.
+- The last step to a handler: that starting a take calls its `run` and starting an undo calls its `undo`, that their results, faults and panics are passed back, that one which is cut short counts as failed, and that `devices.change` joins its code to those two correctly and names its control. Generated schedules, with their moves, holds and hard outs, are also compared with a plain model.
 - That undos, and setting back an unanswered change, still reach their devices after a cancel or a deadline, and that devices that hang leave time for the others, in salvos of up to 80 takes.
 - That `tasks.uncanceled` allows a rollback longer, that a read which hangs after a cancel or a deadline leaves time to send the old state, and that the reason for a failed undo gives the state that was found.
 - That the air matches the reports when an operator or a second schedule changes a salvo's controls, and when several schedules run at once on separate controls while calls are lost or delayed.
 - Showing timecodes and endings as text, which error a bad timecode gets, and what the log's lines say.
-- The fakes, and a whole day at 29.97 drop-frame with a salvo on every second, which takes under a second and about 40 MB.
+- That 50,000 held salvos don't slow the firing of others, whether they're in one block or each in its own.
+- The fakes, and a whole day at 29.97 drop-frame with a salvo on every second, which takes under a second and about 55 MB.
