@@ -238,6 +238,15 @@ pub fn Schedule.add(edit self, take salvo: Salvo) -> SalvoId fails WrongRate {
     }
   }
 
+  // Its id sorts in the same way among those of the salvos that haven't been moved.
+  claim if succeeds {
+    result.frame == (old salvo.at).frame_count() and every entry in (old self).waiting.entries() {
+      if entry.key.frame == entry.value.at.frame_count() {
+        (result < entry.key) == house_time.is_earlier(old salvo.at, entry.value.at)
+      }
+    }
+  }
+
   @check_rate(salvo.at)
   id = SalvoId { frame: salvo.at.frame_count(), number: @added, schedule: @identity }
   var block = @blocks.take_out(salvo.block)
