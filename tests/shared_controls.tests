@@ -36,10 +36,12 @@ fn play(timecode: Str, changes: [(Str, Str)]) -> Ending {
   salvo.with_schedule(:fps_25, (edit schedule) => {
     takes = changes.map(((control, state)) => change(control, state)) + [server_take()]
     _ = schedule.add(Salvo { name: "salvo", at: at(timecode), window: 5, takes })
-    loop {
+    for _ in 0..500 {
       if schedule.fire_next()?.outcome is some(:fired(ending)) { return ending }
       _ = tasks.sleep(2ms)
     }
+
+    panic("the salvo didn't fire within a second")
   }) catch failure {
     panic("{failure}")
   }
