@@ -1,32 +1,35 @@
 # Notes
 
 ## Open questions about the spec
-- **Does a hard out stay reached if the clock then jumps back before it?** It doesn't. Like a window, it goes by the latest reading, so salvos that haven't been skipped yet wait again, and can fire. The alternative is to remember that it was reached, and then one bad reading would cost a block all of its salvos.
-- **Does rule 7 cover a program's own takes?** Only those that name their `control`, as `devices.change` and copies of it do. The package can't see what any other handler sets, so it runs that undo as before, even if it calls a change's undo.
+- **Should firing by hand override a hold or a hard out?** It doesn't. The ticket mentions neither, and rule 10 must always hold, so the call is refused and the salvo goes on waiting. The operator has to clear the hard out first, or release the block, which moves all of its salvos. So there's no way to fire one salvo of a held block and leave the others as they were. Allowing that would take an exception to rule 10.
 
 ## Rules that must always hold
 1. A timecode that's turned into a frame count and back is the same timecode, at drop-frame rates too.
 2. No salvo fires twice. It fires as itself, as its fallback or not at all.
-3. Nothing goes on air before its current time, even around midnight.
+3. Nothing goes on air before its current time, even around midnight. Firing a salvo by hand first makes the clock's reading its time, and rule 4 then goes by that too.
 4. A salvo that has missed its window never fires as itself, and one that's within its window does, unless rule 10 stops it.
 5. When a take fails, the takes before it are undone, newest first, unless rule 7 stops that, and no later take runs.
 6. No salvo goes missing silently. One that's skipped is logged, and so are those still waiting, held or not, when `with_schedule` returns or fails.
-7. A rollback never overwrites a control that it has found changed, without exception, and always tells the operator. The salvo's earlier changes of that control count as failed undos too. Every other earlier take is still undone, newest first.
+7. A rollback never overwrites a control that it has found changed, without exception, and always tells the operator. The salvo's earlier changes of that control count as failed undos too. Every other earlier take is still undone, newest first. A program's own take is only spared if it names its `control`, since the package can't see what a handler sets.
 8. A fallback never starts after its own window, and a salvo that's skipped for that is logged.
 9. An id only ever refers to the salvo that it was given out for, whichever schedule it's given to and however the salvo is moved.
-10. Nothing of a block starts while it's held, or once the clock has reached its hard out.
+10. Nothing of a block starts while it's held, or once the clock has reached its hard out, even by hand. The clock's latest reading is what counts, even after a jump back.
 11. Moving or releasing a block keeps its salvos' order and spacing, and never loses or repeats one. No other salvo moves, and nor does the hard out.
-12. A call on a block that's refused changes nothing.
+12. A call on a block that's refused changes nothing, and nor does a refused call to fire by hand.
+13. A salvo that has been fired by hand never fires again, as itself or as its fallback.
+14. Firing one salvo by hand leaves every other salvo as it was.
 
 ## Other rules
 - Each salvo and each clock reading has a day number as well as a timecode. Otherwise, at 23:59 a salvo for 00:00:10:00 would look almost a day late.
 - A window, whether a salvo's or its fallback's, is counted in real frames and includes its last one. It limits when a salvo starts, and not how long its takes last.
 - Salvos with the same time fire in the order that they were added, one after the other. The clock is read again for each, so a slow take can make the next salvo late.
 - A salvo that's added after its time is treated as late, and isn't refused.
-- The clock is believed when it jumps. A jump back never brings back a salvo, and a jump forward makes the salvos that it passes late.
-- A schedule has one rate, and refuses a salvo or a clock reading at any other. While the clock has no signal or the wrong rate, `fire_next` fails and every salvo goes on waiting.
+- The clock is believed when it jumps. A jump back never brings back a salvo, and a jump forward makes the salvos that it passes late. After a jump back to before a hard out, the salvos that haven't been skipped yet wait again, and can fire.
+- A schedule has one rate, and refuses a salvo or a clock reading at any other. While the clock has no signal or the wrong rate, `fire_next` and `fire_now` fail and every salvo goes on waiting.
 - Any text names a block, even an empty one, and names are compared exactly. Each schedule has its own blocks.
 - A hold or a hard out only keeps a salvo from starting. One that has started runs to its end.
+- A salvo whose time is past its block's hard out can be fired by hand until the clock reaches that hard out.
+- If there are several reasons to refuse to fire by hand, the first of these is given: the id isn't waiting, its block is held, the clock's reading is no good, the hard out has been reached.
 - A block that's held and empty can be released, but holding it again is refused, as for any empty block. Clearing a hard out is never refused.
 - A move or a release is only refused for its range if a waiting salvo would leave the days that can be numbered. Either may put salvos past the hard out, and a hard out may be set in the past.
 - A drop-frame timecode may be written with colons or semicolons. At any other rate a semicolon is refused.
@@ -38,5 +41,5 @@
 - A take or an undo that returns as usual after a cancel or a deadline has cut one of its waits short counts as failed, and needs an operator, since it may be half done.
 - Undos still run after their task is canceled or passes its deadline, and then share 5 seconds, unless the program allows longer. So that a device that hangs can't use them up, an undo is given up on after its share, and reported as failed. That's half of the time that's left, until less than 2 seconds are. From then on it's an equal part for each undo that remains, and the last always has all that's left. `devices.change` has half for setting an old state back. A handler or a provider that waits inside its own `as_cleanup` can't be given up on, and can use all of the time. When hundreds of undos hang, a share is too short for the timers, and the earliest takes' undos may not be sent. When thousands do, the runtime can stop the caller's unit of work before it gets a report.
 - After a cancel or a deadline, the read before an undo may use about half of that undo's share, or a quarter for the last undo. It isn't waited for at all if that's under 5 ms. A read that takes longer, or panics, counts as unanswered, so the old state is sent.
-- Only skips and dropped salvos are logged. The dropped ones share a line, which names the earliest by its current time and counts the rest. Everything else is in the report that `fire_next` returns.
+- Only skips, salvos fired by hand and dropped salvos are logged. One that's fired by hand is logged before its first take, so its line is the same however it ends. The dropped ones share a line, which names the earliest by its current time and counts the rest. Everything else is in the report that `fire_next` or `fire_now` returns.
 - A schedule lives in memory. A program that restarts has to remember which salvos it shouldn't add again.
