@@ -15,9 +15,10 @@ import ./house_time
 import ./lineup { Rules, Turn }
 import ./timecode
 
-// The claims on `fire_next` cover all that goes on air, as nothing else here can fire a salvo.
+// The claims on `fire_next` and `fire_now` cover all that goes on air, as nothing else here can
+// fire a salvo.
 claim never uses firing.fire except [play]
-claim never uses play except [Schedule.fire_next]
+claim never uses play except [Schedule.fire_next, Schedule.fire_now]
 
 pub type Rate = timecode.Rate
 pub type Timecode = timecode.Timecode
@@ -94,6 +95,19 @@ ClockError is Shown {
     match self {
       :no_signal => "the house clock has no signal"
       :interrupted => "the house clock wasn't read, because of a cancel or a timeout"
+    }
+  }
+}
+
+// Why a salvo couldn't be fired by hand.
+pub type FireError = not_waiting | held(block: Text) | past_hard_out(block: Text)
+
+FireError is Shown {
+  fn text(self) -> Text {
+    match self {
+      :not_waiting => "the salvo isn't waiting in this schedule"
+      :held(block) => "the salvo's block {block} is held"
+      :past_hard_out(block) => "the salvo's block {block} has reached its hard out"
     }
   }
 }
@@ -428,6 +442,25 @@ pub fn Schedule.fire_next(edit self) -> Report? fails ClockError | WrongRate
   } else {
     play(turn.id, salvo, now)
   }
+}
+
+// Reads the house clock, makes that reading a waiting salvo's time, and fires it at once. It
+// doesn't override a hold or a hard out.
+pub fn Schedule.fire_now(edit self, id: SalvoId) -> Report fails FireError | ClockError | WrongRate
+    uses HouseClock, Log, tasks {
+  salvo = @waiting.get(id) else fail FireError.not_waiting
+  rules = @blocks.rules(salvo.block)
+  if salvo.block is some(block) and rules.is_held { fail FireError.held(block) }
+  now = read_clock()
+  @check_rate(now)
+  if salvo.block is some(block) and rules.is_out_at(now.frame_count()) {
+    fail FireError.past_hard_out(block)
+  }
+
+  // Both come before any take runs, so they hold however the takes end.
+  removed = @remove(id) else panic("the salvo was just seen")
+  Log.line("salvo {removed.name} was fired by hand at {now}: it was due at {removed.at}")
+  play(id, Salvo { ..removed, at: now }, now)
 }
 
 fn Schedule.check_rate(self, time: HouseTime) fails WrongRate {
