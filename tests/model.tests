@@ -1,8 +1,8 @@
 // Runs generated steps on a schedule and on a plain list, using only what the package's users see.
 
 import salvo {
-  BlockError, Fallback, HouseClock, HouseTime, Report, Salvo, SalvoId, Schedule, Timecode,
-  WaitingSalvo,
+  BlockError, Fallback, FireError, HouseClock, HouseTime, Report, Salvo, SalvoId, Schedule,
+  Timecode, WaitingSalvo,
 }
 import sim
 import system { FakeLog }
@@ -25,6 +25,7 @@ type Step =
   | cancel(u8)
   | fire_at(Slot)
   | fire_all_at(Slot)
+  | fire_by_hand(u8, now: Slot)
   | move(Block, Shift)
   | hold(Block)
   | release(Block, now: Slot, lead: Window)
@@ -71,6 +72,15 @@ fn Model.fire_next(edit self, now: Slot) -> (Int, Int, Text)? {
   fallback = plan.fallback else return (number, late, "skipped")
   if fallback.window is some(window) and late > window { return (number, late, "skipped") }
   (number, late, "fell back, {@fire(fallback.controls, "f{number}")}")
+}
+
+// Returns what became of the salvo, or why it was refused.
+fn Model.fire_by_hand(edit self, number: Int, now: Slot) -> Text {
+  chosen = @waiting.first_where(it => it.number == number) else return "not waiting"
+  if @is_held(chosen) { return "held" }
+  if @is_out(chosen, now) { return "past its hard out" }
+  @remove(number)
+  "fired, {@fire(chosen.plan.controls, "s{number}")}"
 }
 
 fn Model.next_slot(self) -> Int? {
@@ -158,6 +168,23 @@ fn fire_both(edit schedule: Schedule, edit model: Model, ids: [SalvoId], now: Sl
   report is not none
 }
 
+// Returns what became of the salvo, or why it was refused.
+fn fire_by_hand(edit schedule: Schedule, id: SalvoId, now: Slot) -> Text {
+  HouseClock.set(time(now))
+  logged = Log.lines.size
+  report = schedule.fire_now(id) catch FireError(refusal) {
+    expect Log.lines.size == logged
+    return match refusal {
+      :not_waiting => "not waiting"
+      :held(_) => "held"
+      :past_hard_out(_) => "past its hard out"
+    }
+  }
+
+  expect report.id == id and report.frames_late == 0 and Log.lines.size == logged + 1
+  describe(report)
+}
+
 with salvo, devices, Log = FakeLog.new()
 
 test "a schedule agrees with a plain list, however the clock jumps" (steps: List<Step>) {
@@ -180,6 +207,10 @@ test "a schedule agrees with a plain list, however the clock jumps" (steps: List
         }
         :fire_at(now) => _ = fire_both(edit schedule, edit model, ids, now)
         :fire_all_at(now) => while fire_both(edit schedule, edit model, ids, now) {}
+        :fire_by_hand(pick, now) => if not ids.is_empty() {
+          number = Int(pick) % ids.size
+          expect fire_by_hand(edit schedule, ids[number], now) == model.fire_by_hand(number, now)
+        }
         :move(block, frames) => if model.has_salvos(block) {
           schedule.move(block.name, frames)
           model.move(block, frames)
