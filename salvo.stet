@@ -430,12 +430,34 @@ pub fn Schedule.fire_next(edit self) -> Report? fails ClockError | WrongRate
 
   now = read_clock()
   @check_rate(now)
+  prove every entry in @waiting.entries() {
+    its = entry.key.turn_at(entry.value.at)
+    @blocks.has(entry.value.block, its)
+      and lineup.is_due(its, @blocks.rules(entry.value.block), now.frame_count())
+        == (@is_out(entry.value, now) or @may_start(entry.value, now))
+  }
+
   turn = try @blocks.next_due(now.frame_count())
 
   // The salvo leaves the schedule before any take runs, so nothing can bring it round again.
   salvo = @remove(turn.id) else panic("each turn is a waiting salvo's")
   prove (old @blocks).has(salvo.block, turn) and turn == turn.id.turn_at(salvo.at)
   prove lineup.is_due(turn, @blocks.rules(salvo.block), now.frame_count())
+  prove every name: Text?, other: Turn {
+    rules = (old @blocks).rules(name)
+    if (old @blocks).has(name, other) and lineup.is_due(other, rules, now.frame_count()) {
+      lineup.rank(turn, (old @blocks).rules(salvo.block), now.frame_count())
+        <= lineup.rank(other, rules, now.frame_count())
+    }
+  }
+
+  prove every entry in (old self).waiting.entries() {
+    is_out = (old self).is_out(entry.value, now)
+    if is_out or (old self).may_start(entry.value, now) {
+      ((old self).is_out(salvo, now), turn) <= (is_out, entry.key.turn_at(entry.value.at))
+    }
+  }
+
   proof house_time.frame_counts_follow_the_calendar(now, salvo.at)
   if @blocks.rules(salvo.block).is_out_at(now.frame_count()) {
     skip_for_hard_out(turn.id, salvo, now)
@@ -448,6 +470,44 @@ pub fn Schedule.fire_next(edit self) -> Report? fails ClockError | WrongRate
 // doesn't override a hold or a hard out.
 pub fn Schedule.fire_now(edit self, id: SalvoId) -> Report fails FireError | ClockError | WrongRate
     uses HouseClock, Log, tasks {
+  // Takes only run for that salvo, as it was stored but with the clock's reading as its time.
+  claim play.calls.size <= 1
+  claim before play(played, salvo, now) {
+    played == id
+      and (old self).waiting.get(id) is some(stored)
+      and identical(salvo, Salvo { ..stored, at: now })
+      and last HouseClock.now returned :reading(now)
+  }
+
+  // Nothing of a block starts while it's held, or once the clock has reached its hard out.
+  claim before play(_, salvo, now) { (old self).may_start(salvo, now) }
+
+  // It fires as itself and on time, and is then over. A refusal does nothing at all.
+  claim before play(_, _, _) { Log.line.calls.size == 1 }
+  claim if succeeds {
+    play(id) returned result
+      and result.frames_late == 0
+      and result.outcome is :fired(_)
+      and @is_over(id)
+  } else {
+    play never called and Log.line never called and identical(self, old self)
+  }
+
+  claim others_still_wait(old self, self, id) and rules_stay(old self, self)
+
+  // A waiting salvo is only refused for its hold, its hard out or the want of a good reading.
+  claim if (old self).waiting.get(id) is some(salvo) and not (old self).is_held(salvo) {
+    HouseClock.now called
+      and every HouseClock.now() returned answer {
+        succeeds
+          == (answer is :reading(now)
+            and now.timecode.rate == @rate
+            and not (old self).is_out(salvo, now))
+      }
+  } else {
+    fails
+  }
+
   salvo = @waiting.get(id) else fail FireError.not_waiting
   rules = @blocks.rules(salvo.block)
   if salvo.block is some(block) and rules.is_held { fail FireError.held(block) }
