@@ -1,5 +1,6 @@
 // Fires 50,000 salvos through the built package, alone and then beside 50,000 that are held, which
-// mustn't slow them. The held ones are then skipped for their hard outs.
+// mustn't slow them, or as many more that are fired by hand. The held ones are then skipped for
+// their hard outs.
 
 import salvo { HouseClock, HouseTime, Salvo, Schedule }
 import system
@@ -62,6 +63,30 @@ fn fire_others(edit schedule: Schedule) -> Duration {
   Clock.monotonic() - start
 }
 
+// They're all in one block, and the held ones are past their hard outs by now.
+fn fire_by_hand(edit schedule: Schedule) -> Duration {
+  ids = List.filled_by(count, index => schedule.add(Salvo {
+    name: "early",
+    at: at(3 * count + index),
+    window: 0,
+    takes: [],
+    block: "next",
+  }))
+
+  start = Clock.monotonic()
+
+  // 7 has no factor in common with the count, so this picks each one, out of order.
+  for index in 0..count {
+    id = ids[index * 7 % count]
+    report = schedule.fire_now(id)
+    if report.id != id or report.frames_late != 0 or report.outcome != :fired(:committed) {
+      panic("a salvo wasn't fired by hand")
+    }
+  }
+
+  Clock.monotonic() - start
+}
+
 fn skip_held(edit schedule: Schedule) -> Duration {
   start = Clock.monotonic()
   for index in 0..count {
@@ -86,9 +111,14 @@ fn main() {
         salvo.with_schedule(:fps_25, (edit schedule) => {
           add_held(edit schedule, blocks)
           firing = fire_others(edit schedule)
+          by_hand = fire_by_hand(edit schedule)
           skipping = skip_held(edit schedule)
-          Console.print("{blocks} blocks: firing {firing} ({alone} alone), skipping {skipping}")
-          if firing > limit or skipping > limit { panic("held salvos slowed the schedule") }
+          Console.print(
+            "{blocks} blocks: firing {firing} ({alone} alone), by hand {by_hand}, skipping {skipping}"
+          )
+          if firing > limit or by_hand > limit or skipping > limit {
+            panic("held salvos slowed the schedule")
+          }
         })
       }
     }
