@@ -38,6 +38,25 @@ test "changes that a program has adapted are still left alone once their control
   expect ending is :needs_operator(_, [_, TakeFailure { name: "fade", .. }])
 }
 
+test "a program's own take is only spared by a rollback if it names its control" {
+  Devices.add("program", "studio")
+  control: Text? = each(some("program"), none)
+  _ = runs.keeping(() => firing.fire([
+    Take { name: "own", run: () => "", undo: _ => _ = Devices.set("program", "undone"), control },
+    change("program", "ads"),
+    Take {
+      name: "refused",
+      run: () => {
+        _ = Devices.set("program", "slate")  // An operator steps in.
+        fail Fault.refused("locked")
+      },
+      undo: _ => {},
+    },
+  ]))
+
+  expect Devices.states.get("program") == if control is none { "undone" } else { "slate" }
+}
+
 test "a control that can't be read isn't set" {
   expect fire([("missing", "on")]) is :rolled_back(_)
   expect Devices.set never called
