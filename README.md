@@ -1,5 +1,5 @@
 # salvo
-A Stet package that fires salvos of broadcast takes on exact timecodes. A salvo that has missed its lateness window gives way to its fallback, or is skipped and logged if it has none or that's too late as well. If a take fails, the takes before it are undone in reverse order. When a live item overruns, a block of salvos can be held, released and moved.
+A Stet package that fires salvos of broadcast takes on exact timecodes. A salvo that has missed its lateness window gives way to its fallback, or is skipped and logged if it has none or that's too late as well. If a take fails, the takes before it are undone in reverse order. When a live item overruns, a block of salvos can be held, released and moved. When one ends early, a salvo can be fired by hand.
 
 Add it with `stet add DIR studio/salvo`, and put `may use tasks, Log, Clock` below its entry in package.stet. Only the fake house clock uses `Clock`.
 
@@ -45,8 +45,9 @@ Your program provides two ports around `with_schedule`: `salvo.HouseClock`, whic
 
 | Call | What it does |
 |-|-|
-| `schedule.add(salvo)` | Stores a salvo, and returns its id for this schedule's `has` and `cancel`. Any other schedule returns false for that id, and ids from different schedules are never equal. |
+| `schedule.add(salvo)` | Stores a salvo, and returns its id for this schedule's `has`, `cancel` and `fire_now`. Any other schedule returns false for that id or refuses it, and ids from different schedules are never equal. |
 | `schedule.fire_next()` | Reads the clock, and deals with the earliest salvo that's due. Call it until it returns none, at least once a frame. |
+| `schedule.fire_now(id)` | Fires a waiting salvo by hand, whatever its time. See below. |
 | `schedule.next_time()` | Returns the time of the earliest salvo that isn't held, or the hard out of a block with salvos waiting if that's earlier. |
 | `schedule.is_empty()`, `schedule.list()` | Say whether nothing is waiting, and list what is, by time and then in the order added. Both count held salvos. Each line has `id`, `name`, the current time `at`, `block` and `is_held`. |
 | `devices.change(control, state)` | Makes a take whose undo restores the state that it replaced, unless the control has been changed again. |
@@ -105,6 +106,31 @@ A call that's refused changes nothing. It fails with a `BlockError` if you move,
 
 **Don't reuse a block's name** unless you've released it and cleared its hard out. Both outlast the block's salvos, and cover any that are added later. So if tomorrow's salvos join tonight's block, a hard out that has passed skips them all at once, and a hold that was left on keeps them from ever firing. A name that includes the date is safest.
 
+## Firing a salvo by hand
+`schedule.fire_now(id)` reads the clock, makes that reading the salvo's time, and fires it at once as itself, however early or late that is. The report has the same id, and is 0 frames late. A take that fails rolls it back as usual, and however it ends, it's no longer waiting. No other salvo is fired, skipped or moved, even one that's due or in the same block.
+
+```stet
+fn fire_for_operator(edit schedule: Schedule, id: SalvoId) {
+  report = schedule.fire_now(id) catch refusal {
+    Console.print("not fired: {refusal}")  // Nothing has changed.
+    return
+  }
+
+  show(report)
+}
+```
+
+Before its first take, one line is logged, such as `salvo break was fired by hand at "21:44:20:00 on day 0": it was due at "21:45:00:00 on day 0"`.
+
+A call that's refused changes, sends and logs nothing. **It doesn't override a hold or a hard out,** so release the block or clear its hard out first.
+
+| It fails with | If |
+|-|-|
+| `FireError.not_waiting` | The salvo has been fired, skipped or canceled, or the id is another schedule's. |
+| `FireError.held(block)` | The salvo's block is held. |
+| `ClockError` or `WrongRate` | The clock can't be read or has another rate, as for `fire_next`. |
+| `FireError.past_hard_out(block)` | The reading is at or past the block's hard out. The salvo is left for `fire_next` to skip. |
+
 ## Testing your automation
 `with salvo, devices` gives a test a fake house clock and fake devices. The clock runs in simulated time once it's `set`, and can `lose_signal`. A control can work, be slow, refuse or go silent.
 
@@ -129,21 +155,27 @@ test "a locked logo takes the live report off air again" with salvo, devices {
 - `nearest` picks the closest day. At the same rate it always finds one, unless it starts from the first or last day that an i32 can number.
 
 **The schedule**
-- No salvo or fallback fires before the clock's latest reading has reached its current day and timecode.
+- No salvo or fallback fires before the clock's latest reading has reached its current day and timecode. For one that's fired by hand, those are the reading's.
 - A salvo is dealt with at most once, and never after it's canceled.
 - A schedule never gives out an id twice, and only holds ids that carry its own identity. That no two schedules have the same identity is only tested.
-- A salvo that a hard out doesn't skip is played exactly as it was stored, apart from its moves. Within its window its own takes are fired, and after that its fallback's, unless it's past the fallback's window too. Then, or if it's late and has no fallback, it runs nothing, and a line is logged. The report says which of these happened.
-- If the clock gives a reading at the schedule's rate and a salvo is due that's neither held nor past its hard out, the earliest such one is dealt with, and the others stay as they were. Of those that tie, it's the one that was added first.
+- Unless a hard out skips it, `fire_next` plays a salvo exactly as it was stored, apart from its moves. Within its window its own takes are fired, and after that its fallback's, unless it's past the fallback's window too. Then, or if it's late and has no fallback, it runs nothing, and a line is logged. The report says which of these happened.
+- If the clock gives `fire_next` a reading at the schedule's rate and a salvo is due that's neither held nor past its hard out, the earliest such one is dealt with, and the others stay as they were. Of those that tie, it's the one that was added first.
 - `next_time` is the earliest among the times of the salvos that aren't held and the hard outs of the blocks with salvos waiting, and is none only if there are none of those.
 - `list` has each waiting salvo once, in order, with its name, current time, block and hold. `is_empty` is true exactly when none is waiting.
 - When `with_schedule` returns or fails with salvos still waiting, a line is logged.
 
 **Blocks**
-- Nothing of a block starts while it's held, or while the clock's latest reading is at or past its hard out.
+- Nothing of a block starts while it's held, or while the clock's latest reading is at or past its hard out, even by hand.
 - A salvo is only skipped for a hard out that the clock has reached. When no other salvo is due, the earliest of those is, and its report says so and a line is logged.
 - A move or a release shifts each of the block's waiting salvos by the same number of frames, and changes nothing else about them or any other salvo. None is lost or repeated. After a release, the earliest is exactly the lead after the clock's reading.
 - A hold or a hard out is only changed by the call that sets or ends it for that block, so it outlasts the block's salvos.
 - A call on a block is refused exactly in the cases above, and then changes nothing. Which reason it gives is only tested.
+
+**Firing by hand**
+- `fire_now` fires the salvo with that id once, with its own takes and never its fallback's. One line is logged first. The report has its id, name and ending, and is 0 frames late.
+- That salvo never fires again, as itself or as its fallback.
+- Every other salvo, hold and hard out stays as it was.
+- It's refused exactly in the cases above, and then changes nothing, runs no take and logs nothing. Which reason it gives is only tested.
 
 **Takes**
 - Takes are started in order, and none after one has failed. Each earlier take's undo is then started once, newest first, with what that take returned, unless a newer undo has found its control changed. Then it isn't started, and counts as failed.
@@ -155,10 +187,10 @@ test "a locked logo takes the live report off air again" with salvo, devices {
 The proofs suppose that your handlers don't themselves fire salvos, and that a panic or a limit elsewhere doesn't stop the call midway. They can't know that your clock is right, that a device tells the truth, or that your undo really undoes its take. The rates are proved against a second description of the standard, in timecode.stet.
 
 ## What's only tested
-- The last step to a handler: that starting a take calls its `run` and starting an undo calls its `undo`, that their results, faults and panics are passed back, that one which is cut short counts as failed, and that `devices.change` joins its code to those two correctly and names its control. Generated schedules, with their moves, holds and hard outs, are also compared with a plain model.
+- The last step to a handler: that starting a take calls its `run` and starting an undo calls its `undo`, that their results, faults and panics are passed back, that one which is cut short counts as failed, and that `devices.change` joins its code to those two correctly and names its control. Generated schedules, with their moves, holds, hard outs and salvos fired by hand, are also compared with a plain model.
 - That undos, and setting back an unanswered change, still reach their devices after a cancel or a deadline, and that devices that hang leave time for the others, in salvos of up to 80 takes.
 - That `tasks.uncanceled` allows a rollback longer, that a read which hangs after a cancel or a deadline leaves time to send the old state, and that the reason for a failed undo gives the state that was found.
 - That the air matches the reports when an operator or a second schedule changes a salvo's controls, and when several schedules run at once on separate controls while calls are lost or delayed.
 - Showing timecodes and endings as text, which error a bad timecode gets, and what the log's lines say.
-- That 50,000 held salvos don't slow the firing of others, whether they're in one block or each in its own.
+- That 50,000 held salvos don't slow the firing of others, by the clock or by hand, whether they're in one block or each in its own.
 - The fakes, and a whole day at 29.97 drop-frame with a salvo on every second, which takes under a second and about 55 MB.
