@@ -155,42 +155,50 @@ test "a locked logo takes the live report off air again" with salvo, devices {
 - `nearest` picks the closest day. At the same rate it always finds one, unless it starts from the first or last day that an i32 can number.
 
 **The schedule**
-- No salvo or fallback fires before the clock's latest reading has reached its current day and timecode. For one that's fired by hand, those are the reading's.
-- A salvo is dealt with at most once, and never after it's canceled.
+- No salvo or fallback fires before its day and timecode, by the clock's latest reading. Moving a salvo or firing it by hand gives it a new time.
+- A salvo is fired, replaced by its fallback or skipped at most once, and never after it's canceled.
 - A schedule never gives out an id twice, and only holds ids that carry its own identity. That no two schedules have the same identity is only tested.
-- Unless a hard out skips it, `fire_next` plays a salvo exactly as it was stored, apart from its moves. Within its window its own takes are fired, and after that its fallback's, unless it's past the fallback's window too. Then, or if it's late and has no fallback, it runs nothing, and a line is logged. The report says which of these happened.
-- If the clock gives `fire_next` a reading at the schedule's rate and a salvo is due that's neither held nor past its hard out, the earliest such one is dealt with, and the others stay as they were. Of those that tie, it's the one that was added first.
-- `next_time` is the earliest among the times of the salvos that aren't held and the hard outs of the blocks with salvos waiting, and is none only if there are none of those.
+- Unless a hard out skips it, `fire_next` fires a salvo's own takes within its window, and its fallback's after that. A late salvo that has no fallback, or is past the fallback's window too, is skipped and logged. The takes are the ones that were stored, and the report says what happened.
+- Given a reading at the schedule's rate, `fire_next` deals with the earliest salvo that's due and is neither held nor past its hard out. A tie goes to the one that was added first. The others stay as they were.
+- `next_time` is the time of the earliest salvo that isn't held, or the earliest hard out of a block with salvos waiting if that's sooner. It's none only if there's neither.
 - `list` has each waiting salvo once, in order, with its name, current time, block and hold. `is_empty` is true exactly when none is waiting.
 - When `with_schedule` returns or fails with salvos still waiting, a line is logged.
 
 **Blocks**
 - Nothing of a block starts while it's held, or while the clock's latest reading is at or past its hard out, even by hand.
-- A salvo is only skipped for a hard out that the clock has reached. When no other salvo is due, the earliest of those is, and its report says so and a line is logged.
+- A hard out skips nothing until the clock has reached it. It then skips its block's salvos, earliest first, after any others that are due. Each skip is reported and logged.
 - A move or a release shifts each of the block's waiting salvos by the same number of frames, and changes nothing else about them or any other salvo. None is lost or repeated. After a release, the earliest is exactly the lead after the clock's reading.
 - A hold or a hard out is only changed by the call that sets or ends it for that block, so it outlasts the block's salvos.
-- A call on a block is refused exactly in the cases above, and then changes nothing. Which reason it gives is only tested.
+- A call on a block is refused exactly in the cases listed under "When a live item overruns", and then changes nothing.
 
 **Firing by hand**
 - `fire_now` fires the salvo with that id once, with its own takes and never its fallback's. One line is logged first. The report has its id, name and ending, and is 0 frames late.
 - That salvo never fires again, as itself or as its fallback.
 - Every other salvo, hold and hard out stays as it was.
-- It's refused exactly in the cases above, and then changes nothing, runs no take and logs nothing. Which reason it gives is only tested.
+- It's refused exactly in the cases in its table, and then changes nothing, runs no take and logs nothing.
 
 **Takes**
-- Takes are started in order, and none after one has failed. Each earlier take's undo is then started once, newest first, with what that take returned, unless a newer undo has found its control changed. Then it isn't started, and counts as failed.
+- Takes are started in order, and none after one has failed.
+- The earlier takes' undos are then started, newest first, once each, with what their takes returned. But once an undo reports that its control has been changed, that control's remaining undos aren't started, and count as failed.
 - The ending is `:committed` exactly when every take succeeded, and `:rolled_back` exactly when one was refused and no undo failed. It names the take that failed, and every undo that did.
-- After a cancel or a deadline, the time that's worked out for an undo leaves each later one an equal part of the last second, or of what's left of it. Counting those later ones, and holding the undo to its time, are only tested.
-- The code that makes a `devices.change` never sets a control whose state it couldn't read, and sends only the new state and then, if that went unanswered, the old one. It only succeeds if the device confirmed it, and is only refused if nothing was sent or the device refused it.
-- Its undo tries to read the control first. If the answer is another state, it sends nothing, and fails in the way that tells the rollback so. Otherwise, or if the read is stopped by a panic or a limit, it sends the old state once, and succeeds exactly when the device confirms that.
+- After a cancel or a deadline, an undo's share of the time leaves each later undo an equal part of the last second, or of what's left of it. Only that arithmetic is proved.
 
-The proofs suppose that your handlers don't themselves fire salvos, and that a panic or a limit elsewhere doesn't stop the call midway. They can't know that your clock is right, that a device tells the truth, or that your undo really undoes its take. The rates are proved against a second description of the standard, in timecode.stet.
+**`devices.change`**
+- It never sets a control whose state it couldn't read. It sends the new state, and after that nothing but the old one.
+- It only succeeds if the device confirmed the change, and is only refused if nothing was sent or the device refused it. If it ends as unconfirmed, it has tried to set the old state back.
+- Its undo tries to read the control first. If the answer is another state, it sends nothing, and reports that the control has been changed. If it's the same state, or there's no answer, it sends the old state once, and succeeds exactly when the device confirms that.
+
+**The proofs cover the calls that one salvo makes, and not what ends up on air.** If two schedules change the same control at nearly the same time, both can report `:rolled_back` with a take left on air (see REVIEWS.md).
+
+The proofs suppose that your handlers don't themselves fire salvos, and that no panic or limit stops the call midway, as a panic in a task beside it or in a shared provider's `edit self` method would. They can't know that your clock is right, that a device tells the truth, or that your undo really undoes its take. The rates are proved against a second description of the standard, in timecode.stet.
 
 ## What's only tested
 - The last step to a handler: that starting a take calls its `run` and starting an undo calls its `undo`, that their results, faults and panics are passed back, that one which is cut short counts as failed, and that `devices.change` joins its code to those two correctly and names its control. Generated schedules, with their moves, holds, hard outs and salvos fired by hand, are also compared with a plain model.
-- That undos, and setting back an unanswered change, still reach their devices after a cancel or a deadline, and that devices that hang leave time for the others, in salvos of up to 80 takes.
+- That `devices.change` sends its change whenever it can read the control, and only sets it back if it went unanswered.
+- That the read before an undo is given time to answer, and that an undo which fails in an ordinary way isn't mistaken for a changed control.
+- That undos, and setting back an unanswered change, still reach their devices after a cancel or a deadline, and that devices that hang leave time for the others, in salvos of up to 80 takes. If a salvo is fired inside `as_cleanup`, one hung device can use up all of the time, so use `tasks.uncanceled` instead (see REVIEWS.md).
 - That `tasks.uncanceled` allows a rollback longer, that a read which hangs after a cancel or a deadline leaves time to send the old state, and that the reason for a failed undo gives the state that was found.
-- That the air matches the reports when an operator or a second schedule changes a salvo's controls, and when several schedules run at once on separate controls while calls are lost or delayed.
-- Showing timecodes and endings as text, which error a bad timecode gets, and what the log's lines say.
+- That the air matches the reports when an operator or a second schedule changes a salvo's controls between its takes and its undos, and when several schedules run at once on separate controls while calls are lost or delayed.
+- Showing timecodes and endings as text, which error a bad timecode or a refused call gets, and what the log's lines say.
 - That 50,000 held salvos don't slow the firing of others, by the clock or by hand, whether they're in one block or each in its own.
 - The fakes, and a whole day at 29.97 drop-frame with a salvo on every second, which takes under a second and about 55 MB.
