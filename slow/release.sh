@@ -78,6 +78,63 @@ fn main() {
 STET
 }
 
+every_call() {
+  cat <<'STET'
+import studio/salvo { Fallback, Fault, HouseTime, Salvo, Schedule, Take, Timecode }
+import studio/salvo/devices { change }
+
+fn at(timecode: Str) -> HouseTime {
+  HouseTime { day: 0, timecode: Timecode.parse(:fps_29_97_drop, timecode) }
+}
+
+fn convert(time: HouseTime) {
+  rate = time.timecode.rate
+  timecode = Timecode.from_frame_count(rate, time.timecode.frame_count()) else Timecode.new(rate, 0, 0, 0, 0)
+  nearest = time.nearest(timecode) else HouseTime.from_frame_count(rate, rate.frames_per_day()) else time
+  Console.print("{nearest} is frame {nearest.frame_count()}")
+}
+
+fn play(edit schedule: Schedule) {
+  own = Take { name: "own", run: () => "was", undo: was => fail Fault.refused(was) }
+  item = Salvo {
+    name: "break",
+    at: at("17:45:00;02"),
+    window: 5,
+    takes: [own, change("program", "break")],
+    fallback: Fallback { name: "slate", takes: [change("program", "slate")] },
+    block: "post",
+  }
+
+  ids = List.filled_by(3, _ => schedule.add(item))
+  schedule.move("post", 25)
+  schedule.hold("post")
+  schedule.set_hard_out("post", at("22:00:00;00"))
+  schedule.release("post", 0)
+  Console.print("{schedule.clear_hard_out("post")} {schedule.has(ids[0])} {schedule.cancel(ids[0])}")
+  for line in schedule.list() { Console.print("{line.name} at {line.at}") }
+  if schedule.next_time() is some(time) { convert(time) }
+  if schedule.fire_now(ids[1]).outcome is :fired(ending) { Console.print("{ending}") }
+  if schedule.fire_next() is some(report) { Console.print("{report.name} {schedule.is_empty()}") }
+}
+
+fn main() {
+  with salvo.HouseClock = FixedClock {}, devices.Devices = FixedDevices {} {
+    salvo.with_schedule(:fps_29_97_drop, (edit schedule) => play(edit schedule))
+  }
+}
+STET
+  providers
+}
+
+# A call that's added to the package has to be added to `every_call` too.
+for name in $(sed -n 's/^pub fn \([A-Za-z]*\.\)\?\([a-z_]*\).*/\2/p' \
+    salvo.stet overruns.stet devices.stet timecode.stet house_time.stet); do
+  if ! grep -q "\b$name(" <<<"$(every_call)"; then
+    echo "every_call doesn't call $name"
+    failures=$((failures + 1))
+  fi
+done
+
 # Makes a project as README.md says, whose main file is what the named function prints.
 release() (
   stet new "$projects/$1" tool empty
@@ -91,7 +148,7 @@ release() (
 )
 
 programs=("$@")
-[ $# -gt 0 ] || programs=(readme_examples one_move)
+[ $# -gt 0 ] || programs=(readme_examples one_move every_call)
 for program in "${programs[@]}"; do
   start=$SECONDS
   release "$program" >"$projects/output" 2>&1 &
