@@ -213,6 +213,8 @@ fn Schedule.shift(edit self, name: Str, frames: Int) fails BlockError {
     fail :out_of_range(name)
   }
 
+  // A user's release doesn't find this if it's left until after the loop.
+  prove @has_room(name, frames)
   var block = @blocks.take_out(name)
   var unmoved = replace(edit block.turns, SortedMap.new())
   while unmoved.pop_first() is some(entry) {
@@ -248,12 +250,28 @@ fn Schedule.shift(edit self, name: Str, frames: Int) fails BlockError {
       and was.block == name
       and entry.key == entry.key.id.turn_at(was.at)
     prove identical(@waiting.get(entry.key.id), (old @waiting).get(entry.key.id))
-    edit salvo = @waiting.get(entry.key.id) else panic("each turn is a waiting salvo's")
-    salvo.at = shifted(@rate, entry.key, frames) else panic("the first and the last are in range")
-    _ = block.turns.put(entry.key.id.turn_at(salvo.at), ())
+    at = shifted(@rate, entry.key, frames) else panic("the first and the last are in range")
+    set_time(edit @waiting, entry.key.id, at)
+    _ = block.turns.put(entry.key.id.turn_at(at), ())
   }
 
   @blocks.put_back(name, block)
+}
+
+// It has claims of its own because `shift`'s proof is otherwise too long a search. A program that
+// uses the package has to repeat that search to be released (slow/release.sh).
+fn set_time(edit waiting: SortedMap<SalvoId, Salvo>, id: SalvoId, at: HouseTime) {
+  claim if (old waiting).is_valid() {
+    waiting.is_valid()
+      and (old waiting).get(id) is some(salvo)
+      and identical(waiting.get(id), some(Salvo { ..salvo, at }))
+      and every other: SalvoId {
+        other == id or identical(waiting.get(other), (old waiting).get(other))
+      }
+  }
+
+  edit salvo = waiting.get(id) else panic("each turn is a waiting salvo's")
+  salvo.at = at
 }
 
 fn shifted(rate: Rate, turn: Turn, frames: Int) -> HouseTime? {
