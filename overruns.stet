@@ -259,7 +259,7 @@ fn Schedule.shift(edit self, name: Str, frames: Int) fails BlockError {
 }
 
 // It has claims of its own because `shift`'s proof is otherwise too long a search. A program that
-// uses the package has to repeat that search to be released (slow/release.sh).
+// uses the package has to repeat that search to be released (test/release.sh).
 fn set_time(edit waiting: SortedMap<SalvoId, Salvo>, id: SalvoId, at: HouseTime) {
   claim if (old waiting).is_valid() {
     waiting.is_valid()
