@@ -7,6 +7,7 @@ import salvo/devices { Devices }
 pub type Step =
   | waits(Duration)    // It gives no answer if that's cut short.
   | settles(Duration)  // It carries on even if that's cut short.
+  | shields(Duration)  // It waits in a cleanup of its own.
   | acts               // It reads or sets the control.
   | refuses
   | gives_up
@@ -63,6 +64,7 @@ fn follow(call: Str, act: fn()) -> Devices.set {
     match step {
       :waits(time) => if tasks.sleep(time) is not :woke { return :no_answer }
       :settles(time) => _ = tasks.sleep(time)
+      :shields(time) => _ = as_cleanup(() => tasks.sleep(time))
       :acts => act()
       :refuses => return :refused("locked")
       :gives_up => return :no_answer

@@ -54,3 +54,46 @@ test "a control is sent nothing if its first read panics" {
   expect is_only_program_in_doubt(play(three_changes))
   expect Studio.sent == ["logo=on", "logo=off"]
 }
+
+test "a change that's confirmed isn't set back, if no wait of its provider's was cut short" {
+  Studio.usual_set = [:shields(20ms), :acts, :shields(40ms)]
+  ending = play_until(each(Interruption.all), each(10ms, 30ms), [("program", "remote")])
+  expect ending == :committed and Studio.sent == ["program=remote"]
+}
+
+type Interruption = deadline | cancel
+
+fn play_until(interruption: Interruption, limit: Duration, changes: [(Str, Str)]) -> Ending {
+  match interruption {
+    :deadline => tasks.limit_waits(limit, () => play(changes))
+    :cancel => tasks.cancel_when(() => play(changes), () => _ = tasks.sleep(limit))
+  }
+}
+
+fn each_wait() -> Step { each(:waits(20ms), :settles(20ms), :shields(20ms)) }
+
+fn each_step() -> Step {
+  if each(true, false) { each_wait() } else { each(:refuses, :gives_up, :panics) }
+}
+
+// The interruption comes in each of the three waits, as each one ends, or not at all.
+test "whatever its provider does, a change is set back once exactly if it's sent and unconfirmed" {
+  sim.allow_panics(2)
+  Studio.scripts["program?"] = [each_wait(), :acts]
+  Studio.scripts["program=remote"] = [each_step(), :acts, each_step()]
+  Studio.scripts["program=studio"] = each([:acts], [:acts, :panics], [:acts, :waits(1h)])
+  limit = each(10ms, 20ms, 30ms, 40ms, 50ms, 60ms, 1m)
+  ending = play_until(each(Interruption.all), limit, [("logo", "on"), ("program", "remote")])
+
+  // A set that's interrupted before it reaches the provider has still been tried.
+  tried = Devices.set.calls.map(call => "{call.args.control}={call.args.state}")
+  if ending == :committed {
+    expect Studio.landed == ["logo=on", "program=remote"] and tried == Studio.landed
+  } else if ending is :rolled_back(_) {
+    expect tried.filter(set => set != "program=remote") == ["logo=on", "logo=off"]
+  } else {
+    expect is_only_program_in_doubt(ending)
+    expect tried == ["logo=on", "program=remote", "program=studio", "logo=off"]
+    expect Studio.state("program") == "studio" and Studio.state("logo") == "off"
+  }
+}
