@@ -18,6 +18,7 @@
 12. A call on a block that's refused changes nothing, and nor does a refused call to fire by hand.
 13. A salvo that has been fired by hand never fires again, as itself or as its fallback.
 14. Firing one salvo by hand leaves every other salvo as it was.
+15. A `devices.change` that may have landed, and ends as unconfirmed, has always tried to set its old state back. It does so once, before the earlier takes are undone.
 
 ## Other rules
 - Each salvo and each clock reading has a day number as well as a timecode. Otherwise, at 23:59 a salvo for 00:00:10:00 would look almost a day late.
@@ -37,7 +38,7 @@
 - An undo that fails doesn't stop the others. The salvo needs an operator, and the report names the takes to check.
 - Once a control has been found changed, the undos of the salvo's earlier changes of it don't read it again, and fail with the same reason. A device that refuses an undo or doesn't answer hasn't been found changed, unless it gives that very reason, "it has since been changed to …".
 - A program has to isolate each schedule from other code's panics. One in the same unit of work stops a salvo where it is, with no undos and no report, and the waiting salvos aren't logged.
-- A take that fails isn't undone by the rollback. If `devices.change` gets no answer, it tries to set the old state back, and the salvo needs an operator either way.
+- A take that fails isn't undone by the rollback. A `devices.change` that's set back under rule 15 doesn't read its control first, and the salvo needs an operator however that goes. One whose first read panics is unconfirmed too, but sends nothing. A program's own take is never set back.
 - A take or an undo that returns as usual after a cancel or a deadline has cut one of its waits short counts as failed, and needs an operator, since it may be half done.
 - Undos still run after their task is canceled or passes its deadline, and then share 5 seconds, unless the program allows longer. So that a device that hangs can't use them up, an undo is given up on after its share, and reported as failed. That's half of the time that's left, until less than 2 seconds are. From then on it's an equal part for each undo that remains, and the last always has all that's left. `devices.change` has half for setting an old state back. A handler or a provider that waits inside its own `as_cleanup` can't be given up on, and can use all of the time. When hundreds of undos hang, a share is too short for the timers, and the earliest takes' undos may not be sent. When thousands do, the runtime can stop the caller's unit of work before it gets a report.
 - After a cancel or a deadline, the read before an undo may use about half of that undo's share, or a quarter for the last undo. It isn't waited for at all if that's under 5 ms. A read that takes longer, or panics, counts as unanswered, so the old state is sent.

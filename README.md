@@ -55,7 +55,7 @@ Your program provides two ports around `with_schedule`: `salvo.HouseClock`, whic
 | `timecode.frame_count()`, `Timecode.from_frame_count(rate, count)` | Convert to and from frames since midnight. The rates go from 23.976 to 60, with drop-frame at 29.97 and 59.94. |
 | `last_reading.nearest(timecode)` | Works out the day, for a clock that only gives timecodes. It has to be read more often than every 12 hours. |
 
-A salvo or a fallback that fires has one of three endings. `:committed` means that every take is on air, and `:rolled_back` that none is. `:needs_operator` names the takes that may have been left on air, because one went unanswered, was cut short or panicked, or an undo failed. **Raise an alarm for that one.**
+A salvo or a fallback that fires has one of three endings. `:committed` means that every take is on air, and `:rolled_back` that none is. `:needs_operator` names the takes that may have been left on air, because one went unanswered, was cut short or panicked, or an undo failed. **Raise an alarm for that one.** If a `devices.change` has tried to send its new state and is then unconfirmed for any of those reasons, its old state is sent once, before the earlier takes are undone. Nothing sets back a take of your own.
 
 Before a `devices.change` is undone, its control is read. If it shows any state but the one that the change set, nothing is sent, and the undo fails with a reason that gives that state. If it can't be read, the old state is sent. Someone else's change can't be seen if it's to the same state, or if it comes between the read and the undo. Once a control has been found changed, it's sent nothing more, and the salvo's earlier changes of it count as failed undos too. The rollback knows those by their `control`, so to adapt a change, write `Take { ..change(…), name: "fade" }`. If you replace its `undo`, call the old one and pass its fault on. **A take of your own that only calls a change's handlers has to set `control` too,** or the rollback can't tell what it sets.
 
@@ -185,7 +185,7 @@ test "a locked logo takes the live report off air again" with salvo, devices {
 
 **`devices.change`**
 - It never sets a control whose state it couldn't read. It sends the new state, and after that nothing but the old one.
-- It only succeeds if the device confirmed the change, and is only refused if nothing was sent or the device refused it. If it ends as unconfirmed, it has tried to set the old state back.
+- It only succeeds if the device confirmed the change, and is only refused if nothing was sent or the device refused it. If it fails as unconfirmed, it has tried once to set the old state back, and otherwise it hasn't. That a panic or a cut-short wait in its provider makes it fail in that way is only tested.
 - Its undo tries to read the control first. If the answer is another state, it sends nothing, and reports that the control has been changed. If it's the same state, or there's no answer, it sends the old state once, and succeeds exactly when the device confirms that.
 
 **The proofs cover the calls that one salvo makes, and not what ends up on air.** If two schedules change the same control at nearly the same time, both can report `:rolled_back` with a take left on air (see REVIEWS.md).
@@ -194,9 +194,9 @@ The proofs suppose that your handlers don't themselves fire salvos, and that no 
 
 ## What's only tested
 - The last step to a handler: that starting a take calls its `run` and starting an undo calls its `undo`, that their results, faults and panics are passed back, that one which is cut short counts as failed, and that `devices.change` joins its code to those two correctly and names its control. Generated schedules, with their moves, holds, hard outs and salvos fired by hand, are also compared with a plain model.
-- That `devices.change` sends its change whenever it can read the control, and only sets it back if it went unanswered.
+- That `devices.change` sends its change whenever it can read the control. That once it has, it's set back whenever its salvo reports it as unconfirmed, and that it sends nothing if its first read panics.
 - That the read before an undo is given time to answer, and that an undo which fails in an ordinary way isn't mistaken for a changed control.
-- That undos, and setting back an unanswered change, still reach their devices after a cancel or a deadline, and that devices that hang leave time for the others, in salvos of up to 80 takes. If a salvo is fired inside `as_cleanup`, one hung device can use up all of the time, so use `tasks.uncanceled` instead (see REVIEWS.md).
+- That undos, and setting back an unconfirmed change, still reach their devices after a cancel or a deadline, and that devices that hang leave time for the others, in salvos of up to 80 takes. If a salvo is fired inside `as_cleanup`, one hung device can use up all of the time, so use `tasks.uncanceled` instead (see REVIEWS.md).
 - That `tasks.uncanceled` allows a rollback longer, that a read which hangs after a cancel or a deadline leaves time to send the old state, and that the reason for a failed undo gives the state that was found.
 - That the air matches the reports when an operator or a second schedule changes a salvo's controls between its takes and its undos, and when several schedules run at once on separate controls while calls are lost or delayed.
 - Showing timecodes and endings as text, which error a bad timecode or a refused call gets, and what the log's lines say.

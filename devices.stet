@@ -38,42 +38,50 @@ fn exchange(control: Str, state: Str) -> Text fails Fault {
   claim before Devices.read(asked) { asked == control }
 
   // The control is given its new state, and after that only the one that it had.
-  claim before Devices.set(changed, sent) {
-    changed == control
-      and if Devices.set never called {
-        sent == state
-      } else {
-        last Devices.read returned :state(had) and sent == had
-      }
+  claim never uses Devices.set except [send, set_back]
+  claim before send(changed, sent) { changed == control and sent == state and send never called }
+  claim before set_back(changed, sent) {
+    changed == control and send called and last Devices.read returned :state(had) and sent == had
   }
 
   // It only succeeds if the device has confirmed the change, and returns what the undo will need.
-  claim if succeeds {
-    Devices.set.calls.size == 1
-      and Devices.set returned :done
-      and Devices.read returned :state(result)
-  }
+  claim if succeeds { send returned _ and Devices.read returned :state(result) }
 
   // A refusal means that nothing changed. After any other failure, it has tried to set it back.
-  claim if fails :refused(_) {
-    Devices.set never called or (Devices.set.calls.size == 1 and Devices.set returned :refused(_))
-  }
+  claim if fails :refused(_) { send never called or send failed :refused(_) }
+  claim set_back.calls.size == if fails :unconfirmed(_) { 1 } else { 0 }
 
-  claim if fails :unconfirmed(_) { Devices.set.calls.size == 2 }
-
-  :state(replaced) = Devices.read(control) else fail :refused("its state couldn't be read")
-  set(control, state) catch fault {
+  // The salvo counts a take that panics or is cut short as unconfirmed, but only once it has ended.
+  // So this looks for both itself, while it can still set the control back.
+  var to_restore: Text? = none
+  firing.unless_cut_short(() => {
+    :state(replaced) = Devices.read(control) else fail :refused("its state couldn't be read")
+    to_restore = replaced
+    send(control, state)
+    replaced
+  }) catch fault {
     // The command may have landed, and a rollback only undoes takes that succeeded. It may also
-    // land after this one, so the take stays unconfirmed however this ends.
-    if fault is :unconfirmed(_) {
-      // All that follows is the rollback, which shares out its own time.
-      _ = cleanup_time.use_share(followers: 1, () => Devices.set(control, replaced))
-    }
-
+    // land after the old state, so the take stays unconfirmed however that ends.
+    if fault is :unconfirmed(_) and to_restore is some(replaced) { set_back(control, replaced) }
     fail fault
   }
+}
 
-  replaced
+// Sends a change's new state, and fails as unconfirmed if the provider panics.
+fn send(control: Str, state: Str) fails Fault {
+  claim before Devices.set(changed, sent) { changed == control and sent == state }
+  claim Devices.set.calls.size <= 1
+  claim if succeeds { Devices.set returned :done }
+  claim if fails :refused(_) { Devices.set returned :refused(_) }
+
+  firing.unless_stopped(() => set(control, state))
+}
+
+fn set_back(control: Str, replaced: Str) {
+  claim Devices.set.calls.size == 1 and Devices.set(control, replaced) called
+
+  // All that follows is the rollback, which shares out its own time.
+  _ = cleanup_time.use_share(followers: 1, () => Devices.set(control, replaced))
 }
 
 // Undoes the change of a control to `state`.

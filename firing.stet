@@ -188,13 +188,17 @@ fn undo_take(takes: [Take], index: Int, replaced: Str, finding: Fault?) fails Fa
 
 fn call_undo(landed: Take, replaced: Str) fails Fault { call_handler(() => landed.undo(replaced)) }
 
-// A handler is isolated, since a panic would otherwise abandon the salvo midway. One whose wait was
-// cut short may return as usual with its work half done, so it isn't believed.
 fn call_handler<R: Copy + Owned>(handler: concurrent fn() -> R fails Fault) -> R fails Fault {
-  end = tasks.isolated(() => tasks.within(forever, handler)) catch tasks.StopReport(report) {
-    fail :unconfirmed("{report}")
-  }
+  unless_stopped(() => unless_cut_short(handler))
+}
 
-  :whole(returned) = end else fail :unconfirmed("it was cut short")
+// Isolates `work`, since a panic would otherwise abandon the salvo midway.
+pub fn unless_stopped<R: Copy + Owned>(work: concurrent fn() -> R fails Fault) -> R fails Fault {
+  tasks.isolated(work) catch tasks.StopReport(report) { fail :unconfirmed("{report}") }
+}
+
+// Work whose wait was cut short may return as usual when it's half done, so it isn't believed.
+pub fn unless_cut_short<R: Owned>(work: fn() -> R fails Fault) -> R fails Fault {
+  :whole(returned) = tasks.within(forever, work) else fail :unconfirmed("it was cut short")
   returned
 }
