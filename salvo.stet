@@ -391,6 +391,10 @@ pub fn Schedule.fire_next(edit self) -> Report? fails ClockError | WrongRate
   // Nothing of a block starts while it's held, or once the clock has reached its hard out.
   claim before play(_, salvo, now) { (old self).may_start(salvo, now) }
 
+  // A log that stalls blocks every task, so nothing is logged until the takes and undos are over.
+  claim before firing.run_take(_, _) { Log.line never called and Log.record never called }
+  claim before firing.undo_take(_, _, _, _) { Log.line never called and Log.record never called }
+
   // A salvo is only skipped for a hard out that's been reached.
   claim before skip_for_hard_out(id, salvo, now) {
     identical((old self).waiting.get(id), some(salvo))
@@ -481,6 +485,10 @@ pub fn Schedule.fire_now(edit self, id: SalvoId) -> Report fails FireError | Clo
 
   // Nothing of a block starts while it's held, or once the clock has reached its hard out.
   claim before play(_, salvo, now) { (old self).may_start(salvo, now) }
+
+  // A log that stalls blocks every task, so nothing is logged until the takes and undos are over.
+  claim before firing.run_take(_, _) { Log.line never called and Log.record never called }
+  claim before firing.undo_take(_, _, _, _) { Log.line never called and Log.record never called }
 
   // It fires as itself and on time, and is then over. A refusal does nothing at all.
   claim before play(_, _, _) { Log.line.calls.size == 1 }
