@@ -19,6 +19,7 @@
 13. A salvo that has been fired by hand never fires again, as itself or as its fallback.
 14. Firing one salvo by hand leaves every other salvo as it was.
 15. A `devices.change` that may have landed, and ends as unconfirmed, has always tried to set its old state back. It does so once, before the earlier takes are undone.
+16. A salvo that's fired by hand is logged once, and its takes and undos never wait for that.
 
 ## Other rules
 - Each salvo and each clock reading has a day number as well as a timecode. Otherwise, at 23:59 a salvo for 00:00:10:00 would look almost a day late.
@@ -42,5 +43,5 @@
 - A take or an undo that returns as usual after a cancel or a deadline has cut one of its waits short counts as failed, and needs an operator, since it may be half done.
 - Undos still run after their task is canceled or passes its deadline, and then share 5 seconds, unless the program allows longer. So that a device that hangs can't use them up, an undo is given up on after its share, and reported as failed. That's half of the time that's left, until less than 2 seconds are. From then on it's an equal part for each undo that remains, and the last always has all that's left. `devices.change` has half for setting an old state back. A handler or a provider that waits inside its own `as_cleanup` can't be given up on, and can use all of the time. When hundreds of undos hang, a share is too short for the timers, and the earliest takes' undos may not be sent. When thousands do, the runtime can stop the caller's unit of work before it gets a report.
 - After a cancel or a deadline, the read before an undo may use about half of that undo's share, or a quarter for the last undo. It isn't waited for at all if that's under 5 ms. A read that takes longer, or panics, counts as unanswered, so the old state is sent.
-- Only skips, salvos fired by hand and dropped salvos are logged. One that's fired by hand is logged before its first take, so its line is the same however it ends. The dropped ones share a line, which names the earliest by its current time and counts the rest. Everything else is in the report that `fire_next` or `fire_now` returns.
+- Only skips, salvos fired by hand and dropped salvos are logged. One that's fired by hand is logged after its last take or undo, since a stalled log blocks every task. Its line is the same however it ends, even if a panic beside it stops it midway. But the line is lost if the process ends first, or if that panic also ends the program's own `Log` provider. The dropped ones share a line, which names the earliest by its current time and counts the rest. Everything else is in the report that `fire_next` or `fire_now` returns.
 - A schedule lives in memory. A program that restarts has to remember which salvos it shouldn't add again.

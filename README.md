@@ -61,7 +61,7 @@ Before a `devices.change` is undone, its control is read. If it shows any state 
 
 For a rollback to work, your program has to see to these:
 - A `Devices` provider reads a state back just as it was set. One that's sent "remote" and reads back "REMOTE" makes the control look changed, so the take stays on air.
-- A schedule that runs beside other tasks has its own `tasks.isolated` around `with_schedule`. Otherwise a panic in one of them stops the salvo midway.
+- A schedule that runs beside other tasks has its own `tasks.isolated` around `with_schedule`. Otherwise a panic in one of them stops the salvo midway. If you provide `Log`, do so outside that call.
 - Handlers and providers have their own time limits, and don't wait inside `as_cleanup`. The package only limits an undo after a cancel or a deadline, and can't limit one that's in a cleanup of its own.
 
 After a cancel or a deadline, a salvo's undos share 5 seconds, and one that overruns its share is reported as failed. To allow longer, write `tasks.uncanceled(30s, () => schedule.fire_next())`. The salvo then carries on through a cancel or an outer deadline, with 30 seconds for its takes and undos before those 5 begin. Have your loop test `tasks.is_canceled()`, since that call no longer fails when it's interrupted from outside.
@@ -120,7 +120,7 @@ fn fire_for_operator(edit schedule: Schedule, id: SalvoId) {
 }
 ```
 
-Before its first take, one line is logged, such as `salvo break was fired by hand at "21:44:20:00 on day 0": it was due at "21:45:00:00 on day 0"`.
+After its takes and any undos, and before the call returns, one line is logged, such as `salvo break was fired by hand at "21:44:20:00 on day 0": it was due at "21:45:00:00 on day 0"`. So a stalled log holds up the call, but not the salvo.
 
 A call that's refused changes, sends and logs nothing. **It doesn't override a hold or a hard out,** so release the block or clear its hard out first.
 
@@ -172,13 +172,14 @@ test "a locked logo takes the live report off air again" with salvo, devices {
 - A call on a block is refused exactly in the cases listed under "When a live item overruns", and then changes nothing.
 
 **Firing by hand**
-- `fire_now` fires the salvo with that id once, with its own takes and never its fallback's. One line is logged first. The report has its id, name and ending, and is 0 frames late.
+- `fire_now` fires the salvo with that id once, with its own takes and never its fallback's. One line is logged by the time it returns. The report has its id, name and ending, and is 0 frames late.
 - That salvo never fires again, as itself or as its fallback.
 - Every other salvo, hold and hard out stays as it was.
 - It's refused exactly in the cases in its table, and then changes nothing, runs no take and logs nothing.
 
 **Takes**
 - Takes are started in order, and none after one has failed.
+- Neither `fire_next` nor `fire_now` logs anything before starting a take or an undo. That leaves out what your own code logs, and the runtime's reports, as of a panic.
 - The earlier takes' undos are then started, newest first, once each, with what their takes returned. But once an undo reports that its control has been changed, that control's remaining undos aren't started, and count as failed.
 - The ending is `:committed` exactly when every take succeeded, and `:rolled_back` exactly when one was refused and no undo failed. It names the take that failed, and every undo that did.
 - After a cancel or a deadline, an undo's share of the time leaves each later undo an equal part of the last second, or of what's left of it. Only that arithmetic is proved.
@@ -199,6 +200,6 @@ The proofs suppose that your handlers don't themselves fire salvos, and that no 
 - That undos, and setting back an unconfirmed change, still reach their devices after a cancel or a deadline, and that devices that hang leave time for the others, in salvos of up to 80 takes. If a salvo is fired inside `as_cleanup`, one hung device can use up all of the time, so use `tasks.uncanceled` instead (see REVIEWS.md).
 - That `tasks.uncanceled` allows a rollback longer, that a read which hangs after a cancel or a deadline leaves time to send the old state, and that the reason for a failed undo gives the state that was found.
 - That the air matches the reports when an operator or a second schedule changes a salvo's controls between its takes and its undos, and when several schedules run at once on separate controls while calls are lost or delayed.
-- Showing timecodes and endings as text, which error a bad timecode or a refused call gets, and what the log's lines say.
+- Showing timecodes and endings as text, which error a bad timecode or a refused call gets, and what the log's lines say. That a salvo that's fired by hand is still logged if a panic beside it stops it.
 - That 50,000 held salvos don't slow the firing of others, by the clock or by hand, whether they're in one block or each in its own.
 - The fakes, and a whole day at 29.97 drop-frame with a salvo on every second, which takes under a second and about 55 MB.

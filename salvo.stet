@@ -490,14 +490,17 @@ pub fn Schedule.fire_now(edit self, id: SalvoId) -> Report fails FireError | Clo
   claim before firing.run_take(_, _) { Log.line never called and Log.record never called }
   claim before firing.undo_take(_, _, _, _) { Log.line never called and Log.record never called }
 
-  // It fires as itself and on time, and is then over. A refusal does nothing at all.
-  claim before play(_, _, _) { Log.line.calls.size == 1 }
+  // It fires as itself and on time, is logged once, and is then over.
   claim if succeeds {
     play(id) returned result
       and result.frames_late == 0
       and result.outcome is :fired(_)
+      and Log.line.calls.size == 1
       and @is_over(id)
-  } else {
+  }
+
+  // A refusal does nothing at all.
+  claim if fails {
     play never called and Log.line never called and identical(self, old self)
   }
 
@@ -525,11 +528,16 @@ pub fn Schedule.fire_now(edit self, id: SalvoId) -> Report fails FireError | Clo
     fail FireError.past_hard_out(block)
   }
 
-  // Both come before any take runs, so they hold however the takes end.
+  // Both come before any take runs, so it's over and is logged however the takes end.
   removed = @remove(id) else panic("the salvo was just seen")
-  Log.line("salvo {removed.name} was fired by hand at {now}: it was due at {removed.at}")
+  _line = OwedLine { name: removed.name, fired_at: now, due_at: removed.at }
   play(id, Salvo { ..removed, at: now }, now)
 }
+
+// The line for a salvo that's fired by hand. It's logged as it's dropped, once the salvo has ended,
+// or a panic in a task beside it has stopped it.
+unique type OwedLine { name: Text, fired_at: HouseTime, due_at: HouseTime }
+  cleanup Log.line("salvo {name} was fired by hand at {fired_at}: it was due at {due_at}")
 
 fn Schedule.check_rate(self, time: HouseTime) fails WrongRate {
   if time.timecode.rate != @rate {

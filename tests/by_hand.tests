@@ -1,9 +1,10 @@
 // Fires waiting salvos by hand. It uses only what the package's users see.
 
 import salvo {
-  ClockError, Fallback, FireError, HouseClock, HouseTime, Report, Salvo, SalvoId, Schedule,
-  TakeFailure, Timecode, WrongRate,
+  ClockError, Fallback, Fault, FireError, HouseClock, HouseTime, Report, Salvo, SalvoId, Schedule,
+  Take, TakeFailure, Timecode, WrongRate,
 }
+import sim
 import system { FakeLog }
 import tasks
 import salvo/devices { Devices, change }
@@ -177,7 +178,7 @@ test "a salvo is refused while the clock is at or past its hard out, and isn't s
   })
 }
 
-test "one that a deadline cuts short was logged first, is undone, and is no longer waiting" {
+test "one that a deadline cuts short is undone, then logged, and is no longer waiting" {
   Devices.add("program", "studio")
   Devices.add("logo", "off", :slow(2s))
   salvo.with_schedule(:fps_25, (edit schedule) => {
@@ -195,10 +196,38 @@ test "one that a deadline cuts short was logged first, is undone, and is no long
     )
 
     expect report.outcome is :fired(:needs_operator(_, [])) and schedule.is_empty()
-    expect logged_midway == [break_line] and Log.lines == [break_line]
+    expect logged_midway.is_empty() and Log.lines == [break_line]
   })
 
   expect Devices.states.get("program") == "studio"
+}
+
+test "one whose undo uses all of the time after a deadline is still logged once" {
+  salvo.with_schedule(:fps_25, (edit schedule) => {
+    hangs = Take { name: "hangs", run: () => "", undo: _ => _ = tasks.sleep(1h) }
+    refused = Take { name: "refused", run: () => fail Fault.refused("locked"), undo: _ => {} }
+    id = schedule.add(Salvo { ..ad_break(), takes: [hangs, refused] })
+    report = tasks.limit_waits(1s, () => fire_at(edit schedule, id, at("21:44:20:00")))
+    expect report.outcome is :fired(:needs_operator(_, [_])) and Log.lines == [break_line]
+  })
+}
+
+fn fire_beside_a_bug() {
+  _ = tasks.all(
+    () => salvo.with_schedule(:fps_25, (edit schedule) => {
+      id = schedule.add(ad_break())
+      _ = schedule.fire_now(id)
+    }),
+    () => if tasks.sleep(1s) is :woke { panic("a bug in another task") },
+  )
+}
+
+test "one that's stopped midway by a panic beside it is still logged" {
+  sim.allow_panics(1)
+  Devices.add("program", "studio", :slow(2s))
+  HouseClock.set(at("21:44:20:00"))
+  expect tasks.isolated(fire_beside_a_bug) fails tasks.StopReport { .. }
+  expect Log.lines == [break_line]
 }
 
 fn reason(error: FireError) -> Text { "{error}" }
