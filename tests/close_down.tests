@@ -1,0 +1,47 @@
+// Fires salvos from a program's cleanup, where a cancel doesn't end any wait. It uses only what the
+// package's users see.
+
+import salvo { Ending, HouseClock, Salvo, TakeFailure }
+import sim
+import system { FakeLog }
+import tasks
+import salvo/devices { Devices, change }
+import ./evening { at }
+import ./studio { Rack, ScriptedDevices, Studio }
+
+with salvo, Log = FakeLog.new()
+with Studio = Rack { usual_read: [:waits(50ms), :acts], usual_set: [:waits(50ms), :acts] }
+with Devices = ScriptedDevices {}
+
+const changes: [(Str, Str)] = [
+  ("program", "slate"),
+  ("logo", "on"),
+  ("audio", "on"),
+  ("keyer", "on"),
+]
+
+// The program's cleanup begins after `start`, and it's canceled after `limit`.
+fn close_down(start: Duration, limit: Duration) -> Ending {
+  sim.set_max_delay(0ms)
+  HouseClock.set(at("10:00:00:00"))
+  tasks.cancel_when(
+    () => salvo.with_schedule(:fps_25, (edit schedule) => {
+      takes = changes.map(((control, state)) => change(control, state))
+      id = schedule.add(Salvo { name: "close-down", at: at("23:00:00:00"), window: 0, takes })
+      _ = tasks.sleep(start)
+      :fired(ending) = as_cleanup(() => schedule.fire_now(id)).outcome else panic("it's on time")
+      ending
+    }),
+    () => _ = tasks.sleep(limit),
+  )
+}
+
+test "only the undo that hangs fails, whether the cancel comes before the cleanup or during it" {
+  Studio.scripts["keyer=on"] = [:waits(50ms), :refuses]
+  Studio.scripts["audio=off"] = [:waits(1h)]
+  expect close_down(start: each(1h, 0s), limit: 1s)
+    is :needs_operator(TakeFailure { name: "keyer to on", fault: :refused(_) }, [
+      TakeFailure { name: "audio to on", .. },
+    ])
+  expect Studio.landed == ["program=slate", "logo=on", "audio=on", "logo=off", "program=studio"]
+}
