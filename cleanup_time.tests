@@ -17,13 +17,23 @@ fn end_times(waits: [Duration], then_fails: Bool) -> List<Duration> {
   })
 }
 
-// A cleanup has to be timed in the same way, however it's interrupted and however it ends.
+fn end_times_anywhere(waits: [Duration]) -> List<Duration> {
+  then_fails = each(false, true)
+  is_in_cleanup = each(false, true)
+  if is_in_cleanup {
+    as_cleanup(() => end_times(waits, then_fails))
+  } else {
+    end_times(waits, then_fails)
+  }
+}
+
+// A cleanup has to be timed in the same way, however it's interrupted and however it ends, and even
+// if it's inside a cleanup of the program's.
 fn interrupted_at(limit: Duration, waits: [Duration]) -> List<Duration> {
   sim.set_max_delay(0ms)
-  then_fails = each(false, true)
   match each(Interruption.all) {
-    :deadline => tasks.limit_waits(limit, () => end_times(waits, then_fails))
-    :cancel => tasks.cancel_when(() => end_times(waits, then_fails), () => _ = tasks.sleep(limit))
+    :deadline => tasks.limit_waits(limit, () => end_times_anywhere(waits))
+    :cancel => tasks.cancel_when(() => end_times_anywhere(waits), () => _ = tasks.sleep(limit))
   }
 }
 
@@ -37,6 +47,14 @@ test "a cleanup that ends in time is neither cut short nor held up" {
 
 test "cleanups that hang each use half of the time that's left, and the last one all of it" {
   expect interrupted_at(1s, [1h, 1h, 1h]) == [3500ms, 4750ms, 6s]
+}
+
+test "so do those that begin after the interruption" {
+  expect interrupted_at(0s, [1h, 1h, 1h]) == [2500ms, 3750ms, 5s]
+}
+
+test "a deadline that's near doesn't limit a cleanup until it has passed" {
+  expect interrupted_at(4s, [6s, 0s]) == [6s, 6s]
 }
 
 test "when little time is left, cleanups that hang use equal parts of it" {

@@ -49,11 +49,15 @@ fn scripted(name: Str, run: Behavior = :works, undo: Behavior = :works) -> Take 
 
 type Interruption = deadline | cancel
 
-fn fire_until(interruption: Interruption, takes: [Take]) -> Ending {
+fn interrupt(interruption: Interruption, work: fn() -> Ending) -> Ending {
   match interruption {
-    :deadline => tasks.limit_waits(1s, () => fire(takes))
-    :cancel => tasks.cancel_when(() => fire(takes), () => _ = tasks.sleep(1s))
+    :deadline => tasks.limit_waits(1s, work)
+    :cancel => tasks.cancel_when(work, () => _ = tasks.sleep(1s))
   }
+}
+
+fn fire_until(interruption: Interruption, takes: [Take]) -> Ending {
+  interrupt(interruption, () => fire(takes))
 }
 
 test "the takes run in order" {
@@ -227,6 +231,30 @@ test "after an interruption, every undo that can work does, whatever the others 
     fire_until(interruption, takes)
   })
 
+  expect_only_broken_undos_to_fail(undos, ending)
+}
+
+// The program's cleanup begins before the interruption, as it comes or well after it.
+test "so it does in a salvo that's fired from a cleanup" (
+  devices: Devices,
+  interruption: Interruption,
+) {
+  sim.set_max_delay(0ms)
+  undos = devices.flat_map(device => List.filled(device.takes, device.undo))
+  start = each(0s, 987ms, 1s, 3s)
+  ending = runs.keeping(() => {
+    var takes = List.filled_by(undos.size, index => scripted("{index}", undo: undos[index]))
+    takes.push(scripted("last", :refuses))
+    interrupt(interruption, () => as_cleanup(() => {
+      _ = tasks.sleep(start)
+      fire(takes)
+    }))
+  })
+
+  expect_only_broken_undos_to_fail(undos, ending)
+}
+
+fn expect_only_broken_undos_to_fail(undos: [Undo], ending: Ending) {
   var restores = List<Text>(), broken = List<Text>()
   for index, undo in reverse undos {
     restores.push("restore old {index}")

@@ -45,3 +45,11 @@ test "only the undo that hangs fails, whether the cancel comes before the cleanu
     ])
   expect Studio.landed == ["program=slate", "logo=on", "audio=on", "logo=off", "program=studio"]
 }
+
+test "a device that hangs as its change is set back leaves time for the undos" {
+  Studio.scripts["audio=on"] = [:acts, :gives_up]
+  Studio.scripts["audio=off"] = [:waits(1h)]
+  expect close_down(start: each(1h, 0s), limit: 1s)
+    is :needs_operator(TakeFailure { name: "audio to on", fault: :unconfirmed(_) }, [])
+  expect Studio.landed == ["program=slate", "logo=on", "audio=on", "logo=off", "program=studio"]
+}

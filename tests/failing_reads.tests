@@ -69,10 +69,18 @@ type Interruption = deadline | cancel
 
 // The interruption comes either during the last take, or during the first undo.
 fn play_interrupted(routes: [Route]) -> Ending {
-  wait = each(1h, 9990ms)
   match each(Interruption.all) {
-    :deadline => tasks.limit_waits(10s, () => play(routes, wait))
-    :cancel => tasks.cancel_when(() => play(routes, wait), () => _ = tasks.sleep(10s))
+    :deadline => tasks.limit_waits(10s, () => play_anywhere(routes))
+    :cancel => tasks.cancel_when(() => play_anywhere(routes), () => _ = tasks.sleep(10s))
+  }
+}
+
+// In a cleanup of the program's, the interruption doesn't end the last take's wait.
+fn play_anywhere(routes: [Route]) -> Ending {
+  if each(false, true) {
+    as_cleanup(() => play(routes, each(10_010ms, 9990ms)))
+  } else {
+    play(routes, each(1h, 9990ms))
   }
 }
 
