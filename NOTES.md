@@ -2,6 +2,7 @@
 
 ## Open questions about the spec
 - **Should firing by hand override a hold or a hard out?** It doesn't. The ticket mentions neither, and rule 10 must always hold, so the call is refused and the salvo goes on waiting. The operator has to clear the hard out first, or release the block, which moves all of its salvos. So there's no way to fire one salvo of a held block and leave the others as they were. Allowing that would take an exception to rule 10.
+- **Should a take be limited in a salvo that's fired from a cleanup?** It isn't. Only undos share the time, and a limit would fail a slow close-down take that works today. But a cancel doesn't end a wait there, so a take that hangs uses all 5 seconds. Its old state and the earlier takes' undos are then tried, but don't reach their devices, and the salvo needs an operator. A provider's own time limit avoids that.
 
 ## Rules that must always hold
 1. A timecode that's turned into a frame count and back is the same timecode, at drop-frame rates too.
@@ -20,6 +21,7 @@
 14. Firing one salvo by hand leaves every other salvo as it was.
 15. A `devices.change` that may have landed, and ends as unconfirmed, has always tried to set its old state back. It does so once, before the earlier takes are undone.
 16. A salvo that's fired by hand is logged once, and its takes and undos never wait for that.
+17. After a cancel or a deadline, a hung undo leaves time for the others, even during a program's cleanup. The limits of that are under "Other rules".
 
 ## Other rules
 - Each salvo and each clock reading has a day number as well as a timecode. Otherwise, at 23:59 a salvo for 00:00:10:00 would look almost a day late.
@@ -41,7 +43,7 @@
 - A program has to isolate each schedule from other code's panics. One in the same unit of work stops a salvo where it is, with no undos and no report, and the waiting salvos aren't logged.
 - A take that fails isn't undone by the rollback. A `devices.change` that's set back under rule 15 doesn't read its control first, and the salvo needs an operator however that goes. One whose first read panics is unconfirmed too, but sends nothing. A program's own take is never set back.
 - A take or an undo that returns as usual after a cancel or a deadline has cut one of its waits short counts as failed, and needs an operator, since it may be half done.
-- Undos still run after their task is canceled or passes its deadline, and then share 5 seconds, unless the program allows longer. So that a device that hangs can't use them up, an undo is given up on after its share, and reported as failed. That's half of the time that's left, until less than 2 seconds are. From then on it's an equal part for each undo that remains, and the last always has all that's left. `devices.change` has half for setting an old state back. A handler or a provider that waits inside its own `as_cleanup` can't be given up on, and can use all of the time. When hundreds of undos hang, a share is too short for the timers, and the earliest takes' undos may not be sent. When thousands do, the runtime can stop the caller's unit of work before it gets a report.
+- Undos still run after their task is canceled or passes its deadline, and then share 5 seconds, unless the program allows longer. The same goes for a salvo that's fired from a cleanup, whether the cancel came before that or during it, though its takes use the same 5 seconds. So that a device that hangs can't use them up, an undo is given up on after its share, and reported as failed. That's half of the time that's left, until less than 2 seconds are. From then on it's an equal part for each undo that remains, and the last always has all that's left. `devices.change` has half for setting an old state back. A handler or a provider that waits inside its own `as_cleanup` can't be given up on, and can use all of the time. When hundreds of undos hang, a share is too short for the timers, and the earliest takes' undos may not be sent. When thousands do, the runtime can stop the caller's unit of work before it gets a report.
 - After a cancel or a deadline, the read before an undo may use about half of that undo's share, or a quarter for the last undo. It isn't waited for at all if that's under 5 ms. A read that takes longer, or panics, counts as unanswered, so the old state is sent.
 - Only skips, salvos fired by hand and dropped salvos are logged. One that's fired by hand is logged after its last take or undo, since a stalled log blocks every task. Its line is the same however it ends, even if a panic beside it stops it midway. But the line is lost if the process ends first, or if that panic also ends the program's own `Log` provider. The dropped ones share a line, which names the earliest by its current time and counts the rest. Everything else is in the report that `fire_next` or `fire_now` returns.
 - A schedule lives in memory. A program that restarts has to remember which salvos it shouldn't add again.

@@ -66,6 +66,8 @@ For a rollback to work, your program has to see to these:
 
 After a cancel or a deadline, a salvo's undos share 5 seconds, and one that overruns its share is reported as failed. To allow longer, write `tasks.uncanceled(30s, () => schedule.fire_next())`. The salvo then carries on through a cancel or an outer deadline, with 30 seconds for its takes and undos before those 5 begin. Have your loop test `tasks.is_canceled()`, since that call no longer fails when it's interrupted from outside.
 
+A canceled program can fire a close-down salvo with `as_cleanup(() => schedule.fire_now(id))`. Its undos share what its takes leave of the 5 seconds. **A take that hangs there uses all of them,** and leaves no time for any undo, so have your provider give up well before that.
+
 ## When a live item overruns
 Give the salvos that follow it a block, as in `Salvo { name: "break", …, block: "after the final" }`. Hold that, and release it when the item ends. The other salvos go on firing meanwhile. Here `Match` is a port of your own.
 
@@ -197,7 +199,7 @@ The proofs suppose that your handlers don't themselves fire salvos, and that no 
 - The last step to a handler: that starting a take calls its `run` and starting an undo calls its `undo`, that their results, faults and panics are passed back, that one which is cut short counts as failed, and that `devices.change` joins its code to those two correctly and names its control. Generated schedules, with their moves, holds, hard outs and salvos fired by hand, are also compared with a plain model.
 - That `devices.change` sends its change whenever it can read the control. That once it has, it's set back whenever its salvo reports it as unconfirmed, and that it sends nothing if its first read panics.
 - That the read before an undo is given time to answer, and that an undo which fails in an ordinary way isn't mistaken for a changed control.
-- That undos, and setting back an unconfirmed change, still reach their devices after a cancel or a deadline, and that devices that hang leave time for the others, in salvos of up to 80 takes. If a salvo is fired inside `as_cleanup`, one hung device can use up all of the time, so use `tasks.uncanceled` instead (see REVIEWS.md).
+- That undos, and setting back an unconfirmed change, still reach their devices after a cancel or a deadline, and that devices that hang leave time for the others, in salvos of up to 80 takes. That a hung undo does so in a salvo that's fired inside `as_cleanup` too.
 - That `tasks.uncanceled` allows a rollback longer, that a read which hangs after a cancel or a deadline leaves time to send the old state, and that the reason for a failed undo gives the state that was found.
 - That the air matches the reports when an operator or a second schedule changes a salvo's controls between its takes and its undos, and when several schedules run at once on separate controls while calls are lost or delayed.
 - Showing timecodes and endings as text, which error a bad timecode or a refused call gets, and what the log's lines say. That a salvo that's fired by hand is still logged if a panic beside it stops it.

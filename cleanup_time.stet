@@ -11,6 +11,12 @@ const reserve = 1s
 // A timer that's set for less than this can overshoot by as much again.
 const shortest_wait = 5ms
 
+// How long cleanups may go on waiting. It's over the allowance until the task is interrupted.
+fn time_left() -> Duration { as_cleanup(() => tasks.deadline_left()) }
+
+// Unlike `tasks.is_canceled`, this also works inside a cleanup.
+fn is_interrupted() -> Bool { time_left() <= allowance }
+
 // How long a cleanup may wait, when `followers` more have to run in the time that's left. Half
 // suits a device that's merely slow, but a router that hangs on a dozen routes would halve the time
 // away. So once that would cut into the reserve, they all get the same.
@@ -26,17 +32,17 @@ fn share(left: Duration, followers: Size) -> Duration {
   if followers > 0 and left / 2 >= reserve { left / 2 } else { left / (followers + 1) }
 }
 
+fn share_now(followers: Size) -> Duration {
+  as_cleanup(() => share(tasks.deadline_left(), followers))
+}
+
 // Runs `work` as `as_cleanup` does. But once the task is interrupted, whether before this call or
 // during it, `work` may only wait for its share of the time that's left. A device that hangs would
 // otherwise use it all, and the undos that follow would never reach the devices that still work.
 pub fn use_share<R: Owned, E: Copy>(followers: Size, work: fn() -> R fails E) -> R fails E {
   // A deadline is all that a handler can see of its time. This one tells `use_part_of_share` how
   // much there is, and is late enough that it never ends a wait.
-  deadline = if tasks.is_canceled() {
-    as_cleanup(() => share(tasks.deadline_left(), followers)) * 2
-  } else {
-    forever
-  }
+  deadline = if is_interrupted() { share_now(followers) * 2 } else { forever }
 
   overdue = tasks.Notify.new()
   finished = tasks.Notify.new()
@@ -46,13 +52,27 @@ pub fn use_share<R: Owned, E: Copy>(followers: Size, work: fn() -> R fails E) ->
         tasks.limit_waits(deadline, () => tasks.cancel_on_wake(overdue, work))
       })),
       () => {
-        _ = finish.wait()  // This is outside the cleanup, so an interruption ends it too.
-        if as_cleanup(() => finish.wait(share(tasks.deadline_left(), followers))) is not :woke {
-          overdue.wake_all()
-        }
+        rest = wait_for_interruption(finish, followers)
+        if as_cleanup(() => finish.wait(rest)) is not :woke { overdue.wake_all() }
       },
     )
   )
+}
+
+// Waits until `finish` is woken or the task is interrupted, and returns what remains of the share.
+fn wait_for_interruption(finish: tasks.Watch, followers: Size) -> Duration {
+  if is_interrupted() { return share_now(followers) }
+
+  // An interruption ends this wait at once, unless the caller is in a cleanup of its own. There it
+  // only shows in the time that's left, so this looks again before a whole share can have passed.
+  whole_share = share(allowance, followers)
+  while finish.wait(whole_share) is :timed_out and not tasks.is_canceled() {
+    if is_interrupted() {
+      return whole_share - min(allowance - time_left(), whole_share)
+    }
+  }
+
+  share_now(followers)
 }
 
 // Runs a step inside `use_share`, and leaves about half of the share for what follows it. Until the

@@ -53,3 +53,8 @@ test "a device that hangs as its change is set back leaves time for the undos" {
     is :needs_operator(TakeFailure { name: "audio to on", fault: :unconfirmed(_) }, [])
   expect Studio.landed == ["program=slate", "logo=on", "audio=on", "logo=off", "program=studio"]
 }
+
+test "a slow take isn't limited to a share" {
+  Studio.scripts["audio=on"] = [:waits(4s), :acts]
+  expect close_down(start: each(1h, 0s), limit: 1s) == :committed
+}
