@@ -55,11 +55,19 @@ Your program provides two ports around `with_schedule`: `salvo.HouseClock`, whic
 | `timecode.frame_count()`, `Timecode.from_frame_count(rate, count)` | Convert to and from frames since midnight. The rates go from 23.976 to 60, with drop-frame at 29.97 and 59.94. |
 | `last_reading.nearest(timecode)` | Works out the day, for a clock that only gives timecodes. It has to be read more often than every 12 hours. |
 
-A salvo or a fallback that fires has one of three endings. `:committed` means that every take is on air, and `:rolled_back` that none is. `:needs_operator` names the takes that may have been left on air, because one went unanswered, was cut short or panicked, or an undo failed. **Raise an alarm for that one.** If a `devices.change` has tried to send its new state and is then unconfirmed for any of those reasons, its old state is sent once, before the earlier takes are undone. Nothing sets back a take of your own.
+A salvo or a fallback that fires has one of three endings. `:committed` means that every take is on air, and `:rolled_back` that none is, subject to the three limits below. `:needs_operator` names the takes that may have been left on air, because one went unanswered, was cut short or panicked, or an undo failed. **Raise an alarm for that one.** If a `devices.change` has tried to send its new state and is then unconfirmed for any of those reasons, its old state is sent once, before the earlier takes are undone. Nothing sets back a take of your own.
 
-Before a `devices.change` is undone, its control is read. If it shows any state but the one that the change set, nothing is sent, and the undo fails with a reason that gives that state. If it can't be read, the old state is sent. Someone else's change can't be seen if it's to the same state, or if it comes between the read and the undo. Once a control has been found changed, it's sent nothing more, and the salvo's earlier changes of it count as failed undos too. The rollback knows those by their `control`, so to adapt a change, write `Take { ..change(…), name: "fade" }`. If you replace its `undo`, call the old one and pass its fault on. **A take of your own that only calls a change's handlers has to set `control` too,** or the rollback can't tell what it sets.
+Before a `devices.change` is undone, its control is read. If it shows any state but the one that the change set, nothing is sent, and the undo fails with a reason that gives that state. If it can't be read, the old state is sent. Once a control has been found changed, it's sent nothing more, and the salvo's earlier changes of it count as failed undos too. The rollback knows those by their `control`, so to adapt a change, write `Take { ..change(…), name: "fade" }`. If you replace its `undo`, call the old one and pass its fault on. **A take of your own that only calls a change's handlers has to set `control` too,** or the rollback can't tell what it sets.
+
+An undo restores the state that its change read, and there are three limits on what it can see. Someone else's change can't be seen if:
+- it's to the same state as the salvo's change,
+- it comes between the change's read and its send, or
+- it comes between the undo's read and its send.
+
+**A `:rolled_back` ending is subject to all three.** So with no alarm, a rollback can overwrite an operator's cut, or put back a take that another schedule has just undone.
 
 For a rollback to work, your program has to see to these:
+- **Give each control to one schedule at a time.**
 - A `Devices` provider reads a state back just as it was set. One that's sent "remote" and reads back "REMOTE" makes the control look changed, so the take stays on air.
 - A schedule that runs beside other tasks has its own `tasks.isolated` around `with_schedule`. Otherwise a panic in one of them stops the salvo midway. If you provide `Log`, do so outside that call.
 - Handlers and providers have their own time limits, and don't wait inside `as_cleanup`. The package only limits an undo after a cancel or a deadline, and can't limit one that's in a cleanup of its own.
@@ -191,7 +199,7 @@ test "a locked logo takes the live report off air again" with salvo, devices {
 - It only succeeds if the device confirmed the change, and is only refused if nothing was sent or the device refused it. If it fails as unconfirmed, it has tried once to set the old state back, and otherwise it hasn't. That a panic or a cut-short wait in its provider makes it fail in that way is only tested.
 - Its undo tries to read the control first. If the answer is another state, it sends nothing, and reports that the control has been changed. If it's the same state, or there's no answer, it sends the old state once, and succeeds exactly when the device confirms that.
 
-**The proofs cover the calls that one salvo makes, and not what ends up on air.** If two schedules change the same control at nearly the same time, both can report `:rolled_back` with a take left on air (see REVIEWS.md).
+**The proofs cover the calls that one salvo makes, and not what ends up on air.** That's subject to the three limits on seeing someone else's change.
 
 The proofs suppose that your handlers don't themselves fire salvos, and that no panic or limit stops the call midway, as a panic in a task beside it or in a shared provider's `edit self` method would. They can't know that your clock is right, that a device tells the truth, or that your undo really undoes its take. The rates are proved against a second description of the standard, in timecode.stet.
 

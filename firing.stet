@@ -49,7 +49,7 @@ TakeFailure is Shown {
 
 pub type Ending =
   | committed                        // Every take is on air.
-  | rolled_back(cause: TakeFailure)  // A take was refused, and nothing of the salvo is on air.
+  | rolled_back(cause: TakeFailure)  // A take was refused, and every earlier one was undone.
   // Something may be left on air, because the cause is unconfirmed or an undo failed.
   | needs_operator(cause: TakeFailure, failed_undos: List<TakeFailure>)
 

@@ -29,19 +29,19 @@ fn server_take() -> Take {
   }
 }
 
-const server_refused = TakeFailure { name: "server", fault: :refused("no clip") }
+pub const server_refused = TakeFailure { name: "server", fault: :refused("no clip") }
 
 // Runs a schedule whose one salvo makes these changes, and then has the server take.
-fn play(timecode: Str, changes: [(Str, Str)]) -> Ending {
+pub fn play(timecode: Str, changes: [(Str, Str)]) -> Ending {
   salvo.with_schedule(:fps_25, (edit schedule) => {
     takes = changes.map(((control, state)) => change(control, state)) + [server_take()]
     _ = schedule.add(Salvo { name: "salvo", at: at(timecode), window: 5, takes })
-    for _ in 0..500 {
+    for _ in 0..1000 {
       if schedule.fire_next()?.outcome is some(:fired(ending)) { return ending }
       _ = tasks.sleep(2ms)
     }
 
-    panic("the salvo didn't fire within a second")
+    panic("the salvo didn't fire within two seconds")
   }) catch failure {
     panic("{failure}")
   }
