@@ -1,7 +1,6 @@
 # Notes
 
 ## Open questions about the spec
-- **Should firing by hand override a hold or a hard out?** It doesn't. The ticket mentions neither, and rule 10 must always hold, so the call is refused and the salvo goes on waiting. The operator has to clear the hard out first, or release the block, which moves all of its salvos. So there's no way to fire one salvo of a held block and leave the others as they were. Allowing that would take an exception to rule 10.
 - **Should a take be limited in a salvo that's fired from a cleanup?** It isn't. Only undos share the time, and a limit would fail a slow close-down take that works today. But a cancel doesn't end a wait there, so a take that hangs uses all 5 seconds. Its old state and the earlier takes' undos are then tried, but don't reach their devices, and the salvo needs an operator. A provider's own time limit avoids that.
 
 ## Rules that must always hold
@@ -22,6 +21,7 @@
 15. A `devices.change` that may have landed, and ends as unconfirmed, has always tried to set its old state back. It does so once, before the earlier takes are undone.
 16. A salvo that's fired by hand is logged once, and its takes and undos never wait for that.
 17. After a cancel or a deadline, a hung undo leaves time for the others, even during a program's cleanup. The limits of that are under "Other rules".
+18. Firing by hand overrides neither a hold nor a hard out. The call is refused, and the salvo goes on waiting.
 
 ## Other rules
 - Each salvo and each clock reading has a day number as well as a timecode. Otherwise, at 23:59 a salvo for 00:00:10:00 would look almost a day late.
