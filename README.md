@@ -55,7 +55,7 @@ Your program provides two ports around `with_schedule`: `salvo.HouseClock`, whic
 | `timecode.frame_count()`, `Timecode.from_frame_count(rate, count)` | Convert to and from frames since midnight. The rates go from 23.976 to 60, with drop-frame at 29.97 and 59.94. |
 | `last_reading.nearest(timecode)` | Works out the day, for a clock that only gives timecodes. It has to be read more often than every 12 hours. |
 
-A salvo or a fallback that fires has one of three endings. `:committed` means that every take is on air, and `:rolled_back` that none is, subject to the three limits below. `:needs_operator` names the takes that may have been left on air, because one went unanswered, was cut short or panicked, or an undo failed. **Raise an alarm for that one.** If a `devices.change` has tried to send its new state and is then unconfirmed for any of those reasons, its old state is sent once, before the earlier takes are undone. Nothing sets back a take of your own.
+A salvo or a fallback that fires has one of three endings. `:committed` means that every take is on air, and `:rolled_back` that none is, subject to the three limits below. `:needs_operator` names the takes that may have been left on air, because one went unanswered, was cut short or panicked, or an undo failed. **Raise an alarm for that one.** If a `devices.change` has tried to send its new state and is then unconfirmed for any reason, its old state is sent once, before the earlier takes are undone. Nothing sets back a take of your own.
 
 Before a `devices.change` is undone, its control is read. If it shows any state but the one that the change set, nothing is sent, and the undo fails with a reason that gives that state. If it can't be read, the old state is sent. Once a control has been found changed, it's sent nothing more, and the salvo's earlier changes of it count as failed undos too. The rollback knows those by their `control`, so to adapt a change, write `Take { ..change(…), name: "fade" }`. If you replace its `undo`, call the old one and pass its fault on. **A take of your own that only calls a change's handlers has to set `control` too,** or the rollback can't tell what it sets.
 
@@ -196,10 +196,10 @@ test "a locked logo takes the live report off air again" with salvo, devices {
 
 **`devices.change`**
 - It never sets a control whose state it couldn't read. It sends the new state, and after that nothing but the old one.
-- It only succeeds if the device confirmed the change, and is only refused if nothing was sent or the device refused it. If it fails as unconfirmed, it has tried once to set the old state back, and otherwise it hasn't. That a panic or a cut-short wait in its provider makes it fail in that way is only tested.
+- It only succeeds if the device confirmed the change, and is only refused if nothing was sent or the device refused it. If it fails as unconfirmed, it has tried once to set the old state back, and otherwise it hasn't. That it fails in that way if its provider panics or is cut short as it sends is only tested.
 - Its undo tries to read the control first. If the answer is another state, it sends nothing, and reports that the control has been changed. If it's the same state, or there's no answer, it sends the old state once, and succeeds exactly when the device confirms that.
 
-**The proofs cover the calls that one salvo makes, and not what ends up on air.** That's subject to the three limits on seeing someone else's change.
+**The proofs cover the calls that one salvo makes, and not what ends up on air.** The air is also subject to the three limits on seeing someone else's change.
 
 The proofs suppose that your handlers don't themselves fire salvos, and that no panic or limit stops the call midway, as a panic in a task beside it or in a shared provider's `edit self` method would. They can't know that your clock is right, that a device tells the truth, or that your undo really undoes its take. The rates are proved against a second description of the standard, in timecode.stet.
 
@@ -212,4 +212,5 @@ The proofs suppose that your handlers don't themselves fire salvos, and that no 
 - That the air matches the reports when an operator or a second schedule changes a salvo's controls between its takes and its undos, and when several schedules run at once on separate controls while calls are lost or delayed.
 - Showing timecodes and endings as text, which error a bad timecode or a refused call gets, and what the log's lines say. That a salvo that's fired by hand is still logged if a panic beside it stops it.
 - That 50,000 held salvos don't slow the firing of others, by the clock or by hand, whether they're in one block or each in its own.
+- That a new project which makes every call can be released with nothing cached (test/release.sh), as can one with this page's first example and its overrun (slow/release.sh). Each release proves some of the package's claims again, which takes about half a minute.
 - The fakes, and a whole day at 29.97 drop-frame with a salvo on every second, which takes under a second and about 55 MB.
