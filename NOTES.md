@@ -1,27 +1,23 @@
 # Notes
 
 ## Open questions about the spec
-- **Should a take be limited in a salvo that's fired from a cleanup?** It isn't. Only undos share the time, and a limit would fail a slow close-down take that works today. But a cancel doesn't end a wait there, so a take that hangs uses all 5 seconds. Its old state and the earlier takes' undos are then tried, but don't reach their devices, and the salvo needs an operator. A provider's own time limit avoids that.
+There are none.
 
 ## Rules that must always hold
 1. A timecode that's turned into a frame count and back is the same timecode, at drop-frame rates too.
-2. No salvo fires twice. It fires as itself, as its fallback or not at all.
+2. No salvo fires twice, by the clock or by hand. It fires as itself, as its fallback or not at all.
 3. Nothing goes on air before its current time, even around midnight. Firing a salvo by hand first makes the clock's reading its time, and rule 4 then goes by that too.
-4. A salvo that has missed its window never fires as itself, and one that's within its window does, unless rule 10 stops it.
-5. When a take fails, the takes before it are undone, newest first, unless rule 7 stops that, and no later take runs.
+4. A salvo that's within its window fires as itself, unless rule 5 stops it. One that has missed its window never does, and its fallback never starts after its own window.
+5. Nothing of a block starts while it's held, or once the clock has reached its hard out. A call to fire it by hand is refused. The clock's latest reading is what counts, even after a jump back.
 6. No salvo goes missing silently. One that's skipped is logged, and so are those still waiting, held or not, when `with_schedule` returns or fails.
-7. A rollback never overwrites a control that it has found changed, without exception, and always tells the operator. The salvo's earlier changes of that control count as failed undos too. Every other earlier take is still undone, newest first. A program's own take is only spared if it names its `control`, since the package can't see what a handler sets.
-8. A fallback never starts after its own window, and a salvo that's skipped for that is logged.
-9. An id only ever refers to the salvo that it was given out for, whichever schedule it's given to and however the salvo is moved.
-10. Nothing of a block starts while it's held, or once the clock has reached its hard out, even by hand. The clock's latest reading is what counts, even after a jump back.
-11. Moving or releasing a block keeps its salvos' order and spacing, and never loses or repeats one. No other salvo moves, and nor does the hard out.
-12. A call on a block that's refused changes nothing, and nor does a refused call to fire by hand.
-13. A salvo that has been fired by hand never fires again, as itself or as its fallback.
-14. Firing one salvo by hand leaves every other salvo as it was.
-15. A `devices.change` that may have landed, and ends as unconfirmed, has always tried to set its old state back. It does so once, before the earlier takes are undone.
-16. A salvo that's fired by hand is logged once, and its takes and undos never wait for that.
-17. After a cancel or a deadline, a hung undo leaves time for the others, even during a program's cleanup. The limits of that are under "Other rules".
-18. Firing by hand overrides neither a hold nor a hard out. The call is refused, and the salvo goes on waiting.
+7. An id only ever refers to the salvo that it was given out for, whichever schedule it's given to and however the salvo is moved.
+8. Moving or releasing a block keeps its salvos' order and spacing, and never loses or repeats one. No other salvo moves, and nor does the hard out.
+9. Firing a salvo by hand touches no other salvo. It's logged once, and its takes and undos never wait for that.
+10. A call on a block, or to fire by hand, changes nothing if it's refused.
+11. When a take fails, no later take runs, and the takes before it are undone, newest first, unless rule 12 spares them.
+12. A rollback never overwrites a control that it has found changed, and always tells the operator. The salvo's earlier changes of that control count as failed undos too. A program's own take is only spared if it names its `control`, since the package can't see what a handler sets.
+13. A `devices.change` that may have landed, and ends as unconfirmed, has always tried to set its old state back. It does so once, before the earlier takes are undone.
+14. After a cancel or a deadline, a hung undo leaves time for the others, even during a program's cleanup. The limits of that are under "Other rules".
 
 ## Other rules
 - Each salvo and each clock reading has a day number as well as a timecode. Otherwise, at 23:59 a salvo for 00:00:10:00 would look almost a day late.
@@ -41,9 +37,9 @@
 - An undo that fails doesn't stop the others. The salvo needs an operator, and the report names the takes to check.
 - Once a control has been found changed, the undos of the salvo's earlier changes of it don't read it again, and fail with the same reason. A device that refuses an undo or doesn't answer hasn't been found changed, unless it gives that very reason, "it has since been changed to …".
 - A program has to isolate each schedule from other code's panics. One in the same unit of work stops a salvo where it is, with no undos and no report, and the waiting salvos aren't logged.
-- A take that fails isn't undone by the rollback. A `devices.change` that's set back under rule 15 doesn't read its control first, and the salvo needs an operator however that goes. One whose first read panics is unconfirmed too, but sends nothing. A program's own take is never set back.
+- A take that fails isn't undone by the rollback. A `devices.change` that's set back under rule 13 doesn't read its control first, and the salvo needs an operator however that goes. One whose first read panics is unconfirmed too, but sends nothing. A program's own take is never set back.
 - A take or an undo that returns as usual after a cancel or a deadline has cut one of its waits short counts as failed, and needs an operator, since it may be half done.
-- Undos still run after their task is canceled or passes its deadline, and then share 5 seconds, unless the program allows longer. The same goes for a salvo that's fired from a cleanup, whether the cancel came before that or during it, though its takes use the same 5 seconds. So that a device that hangs can't use them up, an undo is given up on after its share, and reported as failed. That's half of the time that's left, until less than 2 seconds are. From then on it's an equal part for each undo that remains, and the last always has all that's left. `devices.change` has half for setting an old state back. A handler or a provider that waits inside its own `as_cleanup` can't be given up on, and can use all of the time. When hundreds of undos hang, a share is too short for the timers, and the earliest takes' undos may not be sent. When thousands do, the runtime can stop the caller's unit of work before it gets a report.
+- Undos still run after their task is canceled or passes its deadline, and then share 5 seconds, unless the program allows longer. The same goes for a salvo that's fired from a cleanup, whether the cancel came before that or during it, though its takes use the same 5 seconds, and aren't limited to a share. So that a device that hangs can't use them up, an undo is given up on after its share, and reported as failed. That's half of the time that's left, until less than 2 seconds are. From then on it's an equal part for each undo that remains, and the last always has all that's left. `devices.change` has half for setting an old state back. A handler or a provider that waits inside its own `as_cleanup` can't be given up on, and can use all of the time. When hundreds of undos hang, a share is too short for the timers, and the earliest takes' undos may not be sent. When thousands do, the runtime can stop the caller's unit of work before it gets a report.
 - After a cancel or a deadline, the read before an undo may use about half of that undo's share, or a quarter for the last undo. It isn't waited for at all if that's under 5 ms. A read that takes longer, or panics, counts as unanswered, so the old state is sent.
 - Only skips, salvos fired by hand and dropped salvos are logged. One that's fired by hand is logged after its last take or undo, since a stalled log blocks every task. Its line is the same however it ends, even if a panic beside it stops it midway. But the line is lost if the process ends first, or if that panic also ends the program's own `Log` provider. The dropped ones share a line, which names the earliest by its current time and counts the rest. Everything else is in the report that `fire_next` or `fire_now` returns.
 - A schedule lives in memory. A program that restarts has to remember which salvos it shouldn't add again.
