@@ -1,6 +1,5 @@
 import sim
-
-type Interruption = deadline | cancel
+import ./tests/helpers/interrupting { Interruption, interrupt }
 
 data Locked {}
 
@@ -31,10 +30,7 @@ fn end_times_anywhere(waits: [Duration]) -> List<Duration> {
 // if it's inside a cleanup of the program's.
 fn interrupted_at(limit: Duration, waits: [Duration]) -> List<Duration> {
   sim.set_max_delay(0ms)
-  match each(Interruption.all) {
-    :deadline => tasks.limit_waits(limit, () => end_times_anywhere(waits))
-    :cancel => tasks.cancel_when(() => end_times_anywhere(waits), () => _ = tasks.sleep(limit))
-  }
+  interrupt(each(Interruption.all), limit, () => end_times_anywhere(waits))
 }
 
 test "until its task is interrupted, a cleanup has no limit" {

@@ -1,7 +1,7 @@
 import runs
 import sim
-import tasks
 import ./firing { Ending, TakeFailure }
+import ./tests/helpers/interrupting { Interruption, interrupt }
 
 with devices
 
@@ -69,19 +69,13 @@ test "a change that isn't answered is set back, and still needs an operator" {
   expect Devices.changes == ["program=remote", "logo=on", "logo=off", "program=studio"]
 }
 
-type Interruption = deadline | cancel
-
-fn fire_until(interruption: Interruption, limit: Duration, changes: [(Str, Str)]) -> Ending {
-  match interruption {
-    :deadline => tasks.limit_waits(limit, () => fire(changes))
-    :cancel => tasks.cancel_when(() => fire(changes), () => _ = tasks.sleep(limit))
-  }
-}
-
 test "a change is set back even if a cancel or a deadline is why it wasn't answered" {
   Devices.add("program", "studio")
   Devices.add("server", "stopped", :slow(2s))
-  ending = fire_until(each(Interruption.all), 1s, [("program", "remote"), ("server", "playing")])
+  ending = interrupt(each(Interruption.all), 1s, () => fire([
+    ("program", "remote"),
+    ("server", "playing"),
+  ]))
   expect ending is :needs_operator(TakeFailure { name: "server to playing", .. }, [])
   expect Devices.changes == ["program=remote", "server=playing", "server=stopped", "program=studio"]
 }
@@ -89,7 +83,10 @@ test "a change is set back even if a cancel or a deadline is why it wasn't answe
 test "a device that hangs doesn't keep an interrupted salvo's other takes on air" {
   Devices.add("program", "studio")
   Devices.add("server", "stopped", :slow(1h))
-  ending = fire_until(each(Interruption.all), 1s, [("program", "remote"), ("server", "playing")])
+  ending = interrupt(each(Interruption.all), 1s, () => fire([
+    ("program", "remote"),
+    ("server", "playing"),
+  ]))
   expect ending is :needs_operator(TakeFailure { name: "server to playing", .. }, [])
   expect Devices.states.get("program") == "studio"
 }

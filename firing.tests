@@ -1,5 +1,6 @@
 import runs
 import sim
+import ./tests/helpers/interrupting { Interruption, interrupt }
 
 // Handlers write down what they do. It's a wait, so a canceled task can't.
 port Journal {
@@ -45,19 +46,6 @@ fn scripted(name: Str, run: Behavior = :works, undo: Behavior = :works) -> Take 
       act(undo, "restore {replaced}")
     },
   }
-}
-
-type Interruption = deadline | cancel
-
-fn interrupt(interruption: Interruption, work: fn() -> Ending) -> Ending {
-  match interruption {
-    :deadline => tasks.limit_waits(1s, work)
-    :cancel => tasks.cancel_when(work, () => _ = tasks.sleep(1s))
-  }
-}
-
-fn fire_until(interruption: Interruption, takes: [Take]) -> Ending {
-  interrupt(interruption, () => fire(takes))
 }
 
 test "the takes run in order" {
@@ -132,15 +120,12 @@ test "a salvo that's interrupted by a deadline is still rolled back" {
 
 test "a take that's cut short isn't reported as on air, even if it doesn't say so" {
   position = each(0..3)
-  ending = runs.keeping(
-    () => fire_until(
-      each(Interruption.all),
-      List.filled_by(
-        position + 1,
-        index => scripted("{index}", if index == position { :fades } else { :works }),
-      ),
-    )
-  )
+  ending = runs.keeping(() => {
+    takes =
+      List.filled_by(position, index => scripted("{index}")) + [scripted("{position}", :fades)]
+    interrupt(each(Interruption.all), 1s, () => fire(takes))
+  })
+
   expect ending is :needs_operator(TakeFailure { name, fault: :unconfirmed(_) }, [])
     and name == "{position}"
   expect Journal.lines.count(line => line.starts_with("restore")) == position
@@ -171,7 +156,7 @@ test "undos that hang leave time for the others, whenever the salvo is interrupt
       scripted("c", undo: :hangs),
       scripted("d", last),
     ]
-    fire_until(each(Interruption.all), takes)
+    interrupt(each(Interruption.all), 1s, () => fire(takes))
   })
 
   expect ending
@@ -228,7 +213,7 @@ test "after an interruption, every undo that can work does, whatever the others 
   ending = runs.keeping(() => {
     var takes = List.filled_by(undos.size, index => scripted("{index}", undo: undos[index]))
     takes.push(scripted("last", if last_hangs { :hangs } else { :refuses }))
-    fire_until(interruption, takes)
+    interrupt(interruption, 1s, () => fire(takes))
   })
 
   expect_only_broken_undos_to_fail(undos, ending)
@@ -245,7 +230,7 @@ test "so it does in a salvo that's fired from a cleanup" (
   ending = runs.keeping(() => {
     var takes = List.filled_by(undos.size, index => scripted("{index}", undo: undos[index]))
     takes.push(scripted("last", :refuses))
-    interrupt(interruption, () => as_cleanup(() => {
+    interrupt(interruption, 1s, () => as_cleanup(() => {
       _ = tasks.sleep(start)
       fire(takes)
     }))

@@ -1,20 +1,22 @@
-fn time(day: i32, text: Str) -> HouseTime {
-  HouseTime { day, timecode: Timecode.parse(:fps_29_97_drop, text) }
-}
+import ./tests/helpers/times { drop_frame }
 
 test "midnight is one frame after the last frame of the day before" {
   day: i32 = each(-1, 0, 20_000)
-  next = time(day, "23:59:59;29").frame_count() + 1
-  expect HouseTime.from_frame_count(:fps_29_97_drop, next) == time(day + 1, "00:00:00;00")
+  next = drop_frame("23:59:59;29", day).frame_count() + 1
+  expect HouseTime.from_frame_count(:fps_29_97_drop, next) == drop_frame("00:00:00;00", day + 1)
 }
 
 test "a time survives being counted" (original: HouseTime) {
   expect HouseTime.from_frame_count(original.timecode.rate, original.frame_count()) == original
 }
 
-test "a time is shown with its day" { expect "{time(3, "10:00:00;00")}" == "10:00:00;00 on day 3" }
+test "a time is shown with its day" {
+  expect "{drop_frame("10:00:00;00", 3)}" == "10:00:00;00 on day 3"
+}
 
-fn nearest_day(last: Str, next: Str) -> i32? { time(5, last).nearest(time(0, next).timecode)?.day }
+fn nearest_day(last: Str, next: Str) -> i32? {
+  drop_frame(last, 5).nearest(drop_frame(next).timecode)?.day
+}
 
 test nearest_day {
   "10:00:00;00", "10:00:00;01" => 5
@@ -28,7 +30,8 @@ test nearest_day {
 }
 
 test "there's no nearest time at another rate, or after the last day" {
-  expect time(0, "10:00:00;00").nearest(Timecode(:fps_25, 10, 0, 0, 0)) is none
-  expect time(i32.max_value(), "23:59:59;29").nearest(time(0, "00:00:00;00").timecode) is none
+  expect drop_frame("10:00:00;00").nearest(Timecode(:fps_25, 10, 0, 0, 0)) is none
+  expect drop_frame("23:59:59;29", i32.max_value()).nearest(drop_frame("00:00:00;00").timecode)
+    is none
   expect HouseTime.from_frame_count(:fps_25, Int.max_value()) is none
 }

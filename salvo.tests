@@ -1,4 +1,5 @@
 import system { FakeLog }
+import ./tests/helpers/times { at, drop_frame }
 
 shared port Air = AsRun { put }
 
@@ -8,14 +9,10 @@ fn AsRun.put(edit self, cue: Str) { @cues.push(cue) }
 
 with salvo, Air = AsRun {}, Log = FakeLog.new()
 
-fn time(text: Str, day: i32 = 0, rate: Rate = :fps_29_97_drop) -> HouseTime {
-  HouseTime { day, timecode: Timecode.parse(rate, text) }
-}
-
 test "the fake clock only has a signal while it's set" {
   expect HouseClock.now() == :no_signal
-  HouseClock.set(time("10:00:00;00"))
-  expect HouseClock.now() == :reading(time("10:00:00;00"))
+  HouseClock.set(drop_frame("10:00:00;00"))
+  expect HouseClock.now() == :reading(drop_frame("10:00:00;00"))
   HouseClock.lose_signal()
   expect HouseClock.now() == :no_signal
 }
@@ -26,9 +23,9 @@ test "the fake clock runs at its rate's real speed, and on through midnight" {
     (:fps_29_97_drop, "00:30:00;00"),
     (:fps_29_97, "00:29:56:12"),
   )
-  HouseClock.set(time("23:30:00:00", 0, rate))
+  HouseClock.set(at("23:30:00:00", 0, rate))
   _ = tasks.sleep(1h)
-  expect HouseClock.now() == :reading(time(an_hour_later, 1, rate))
+  expect HouseClock.now() == :reading(at(an_hour_later, 1, rate))
 }
 
 fn cue(name: Str, lasts: Duration = 0s) -> Take {
@@ -56,18 +53,18 @@ fn outcomes_at(edit schedule: Schedule, now: HouseTime) -> List<Outcome> {
 
 test "a salvo fires on its frame, and neither before it nor again" {
   with_schedule(:fps_29_97_drop, (edit schedule) => {
-    id = schedule.add(simple("news", time("10:01:00;02"), 0))
-    expect outcomes_at(edit schedule, time("10:00:59;29")).is_empty()
-    expect schedule.has(id) and schedule.next_time() == time("10:01:00;02")
+    id = schedule.add(simple("news", drop_frame("10:01:00;02"), 0))
+    expect outcomes_at(edit schedule, drop_frame("10:00:59;29")).is_empty()
+    expect schedule.has(id) and schedule.next_time() == drop_frame("10:01:00;02")
 
-    HouseClock.set(time("10:01:00;02"))
+    HouseClock.set(drop_frame("10:01:00;02"))
     expect schedule.fire_next()
       == Report { id, name: "news", frames_late: 0, outcome: :fired(:committed) }
     expect not schedule.has(id) and schedule.next_time() is none
 
     // The clock jumps back, and passes the salvo's time again.
-    expect outcomes_at(edit schedule, time("10:00:59;29")).is_empty()
-    expect outcomes_at(edit schedule, time("10:01:00;02")).is_empty()
+    expect outcomes_at(edit schedule, drop_frame("10:00:59;29")).is_empty()
+    expect outcomes_at(edit schedule, drop_frame("10:01:00;02")).is_empty()
   })
 
   expect Air.cues == ["news"] and Log.lines.is_empty()
@@ -75,9 +72,9 @@ test "a salvo fires on its frame, and neither before it nor again" {
 
 test "the window counts real frames, and includes its last" {
   with_schedule(:fps_29_97_drop, (edit schedule) => {
-    _ = schedule.add(simple("just in time", time("10:00:59;29"), 2))
-    _ = schedule.add(simple("too late", time("10:00:59;28"), 2))
-    expect outcomes_at(edit schedule, time("10:01:00;03")) == [:skipped, :fired(:committed)]
+    _ = schedule.add(simple("just in time", drop_frame("10:00:59;29"), 2))
+    _ = schedule.add(simple("too late", drop_frame("10:00:59;28"), 2))
+    expect outcomes_at(edit schedule, drop_frame("10:01:00;03")) == [:skipped, :fired(:committed)]
   })
 
   expect Air.cues == ["just in time"]
@@ -87,7 +84,7 @@ test "the window counts real frames, and includes its last" {
 
 test "a window of any length is kept to the frame" {
   window: Size = each(0, 101, 108_000, 3_000_000, 1 << 40)
-  at = time("10:00:00;00", i32.min_value())
+  at = drop_frame("10:00:00;00", i32.min_value())
   (frames_late, expected) = each((window, Outcome.fired(:committed)), (window + 1, Outcome.skipped))
   now = HouseTime.from_frame_count(:fps_29_97_drop, at.frame_count() + frames_late)
     else panic("its day fits in an i32")
@@ -100,10 +97,10 @@ test "a window of any length is kept to the frame" {
 test "salvos fire by time, and those that tie in the order that they were added" {
   with_schedule(:fps_29_97_drop, (edit schedule) => {
     for (name, at) in [("b", "10:00:00;01"), ("z", "10:00:00;00"), ("a", "10:00:00;01")] {
-      _ = schedule.add(simple(name, time(at)))
+      _ = schedule.add(simple(name, drop_frame(at)))
     }
 
-    expect outcomes_at(edit schedule, time("10:00:00;01")).size == 3
+    expect outcomes_at(edit schedule, drop_frame("10:00:00;01")).size == 3
   })
 
   expect Air.cues == ["z", "b", "a"]
@@ -111,10 +108,10 @@ test "salvos fire by time, and those that tie in the order that they were added"
 
 test "tomorrow's salvo waits for midnight, and a window reaches across it" {
   with_schedule(:fps_29_97_drop, (edit schedule) => {
-    _ = schedule.add(simple("tomorrow", time("00:00:00;01", 1)))
-    _ = schedule.add(simple("tonight", time("23:59:59;29")))
-    expect outcomes_at(edit schedule, time("23:59:59;28")).is_empty()
-    expect outcomes_at(edit schedule, time("00:00:00;01", 1)).size == 2
+    _ = schedule.add(simple("tomorrow", drop_frame("00:00:00;01", 1)))
+    _ = schedule.add(simple("tonight", drop_frame("23:59:59;29")))
+    expect outcomes_at(edit schedule, drop_frame("23:59:59;28")).is_empty()
+    expect outcomes_at(edit schedule, drop_frame("00:00:00;01", 1)).size == 2
   })
 
   expect Air.cues == ["tonight", "tomorrow"]
@@ -122,7 +119,7 @@ test "tomorrow's salvo waits for midnight, and a window reaches across it" {
 
 test "a take that stalls makes the next salvo late" {
   with_schedule(:fps_29_97_drop, (edit schedule) => {
-    at = time("10:00:00;00")
+    at = drop_frame("10:00:00;00")
     _ = schedule.add(Salvo { name: "slow", at, window: 5, takes: [cue("a", 1s), cue("b")] })
     _ = schedule.add(simple("next", at))
     expect outcomes_at(edit schedule, at) == [:fired(:committed), :skipped]
@@ -133,7 +130,7 @@ test "a take that stalls makes the next salvo late" {
 
 test "a salvo at another rate is refused" {
   with_schedule(:fps_25, (edit schedule) => {
-    expect schedule.add(simple("a", time("10:00:00;00"))) fails WrongRate {
+    expect schedule.add(simple("a", drop_frame("10:00:00;00"))) fails WrongRate {
       expected: :fps_25,
       found: :fps_29_97_drop,
     }
@@ -144,13 +141,13 @@ test "a salvo at another rate is refused" {
 
 test "without a good reading of the clock, salvos go on waiting" {
   with_schedule(:fps_29_97_drop, (edit schedule) => {
-    _ = schedule.add(simple("a", time("10:00:00;00")))
+    _ = schedule.add(simple("a", drop_frame("10:00:00;00")))
     expect schedule.fire_next() fails ClockError.no_signal
-    HouseClock.set(time("11:00:00:00", 0, :fps_30))
+    HouseClock.set(at("11:00:00:00", 0, :fps_30))
     expect schedule.fire_next() fails WrongRate { found: :fps_30, .. }
     HouseClock.now.answer_next(each(:canceled, :timed_out))
     expect schedule.fire_next() fails ClockError.interrupted
-    expect outcomes_at(edit schedule, time("10:00:00;00")) == [:fired(:committed)]
+    expect outcomes_at(edit schedule, drop_frame("10:00:00;00")) == [:fired(:committed)]
   })
 }
 
@@ -165,7 +162,7 @@ fn refusal() -> Take {
 fn with_slate(take takes: List<Take>, take slate: List<Take>) -> Salvo {
   Salvo {
     name: "remote",
-    at: time("10:00:00;00"),
+    at: drop_frame("10:00:00;00"),
     window: 5,
     takes,
     fallback: Fallback { name: "slate", takes: slate },
@@ -173,11 +170,11 @@ fn with_slate(take takes: List<Take>, take slate: List<Take>) -> Salvo {
 }
 
 test "past its window, only a salvo's fallback fires" {
-  now = each(time("10:00:00;06"), time("09:00:00;00", 400))
+  now = each(drop_frame("10:00:00;06"), drop_frame("09:00:00;00", 400))
   with_schedule(:fps_29_97_drop, (edit schedule) => {
     _ = schedule.add(with_slate([cue("remote")], [cue("slate")]))
     expect outcomes_at(edit schedule, now) == [:fell_back("slate", :committed)]
-    expect outcomes_at(edit schedule, time("10:00:00;00")).is_empty()
+    expect outcomes_at(edit schedule, drop_frame("10:00:00;00")).is_empty()
   })
 
   expect Air.cues == ["slate"] and Log.lines.is_empty()
@@ -186,8 +183,8 @@ test "past its window, only a salvo's fallback fires" {
 test "a salvo that's rolled back isn't tried again, and its fallback doesn't fire" {
   with_schedule(:fps_29_97_drop, (edit schedule) => {
     _ = schedule.add(with_slate([cue("remote"), refusal()], [cue("slate")]))
-    expect outcomes_at(edit schedule, time("10:00:00;05")) is [:fired(:rolled_back(_))]
-    expect outcomes_at(edit schedule, time("10:00:00;06")).is_empty()
+    expect outcomes_at(edit schedule, drop_frame("10:00:00;05")) is [:fired(:rolled_back(_))]
+    expect outcomes_at(edit schedule, drop_frame("10:00:00;06")).is_empty()
   })
 
   expect Air.cues == ["remote", "undo remote"]
@@ -196,7 +193,8 @@ test "a salvo that's rolled back isn't tried again, and its fallback doesn't fir
 test "a fallback is rolled back like any other salvo" {
   with_schedule(:fps_29_97_drop, (edit schedule) => {
     _ = schedule.add(with_slate([cue("remote")], [cue("slate"), refusal(), cue("music")]))
-    expect outcomes_at(edit schedule, time("10:00:01;00")) is [:fell_back("slate", :rolled_back(_))]
+    expect outcomes_at(edit schedule, drop_frame("10:00:01;00"))
+      is [:fell_back("slate", :rolled_back(_))]
   })
 
   expect Air.cues == ["slate", "undo slate"]
@@ -206,9 +204,9 @@ test "a canceled salvo never fires, and its id doesn't reach one that replaces i
   with_schedule(:fps_29_97_drop, (edit schedule) => {
     withdrawn = schedule.add(with_slate([cue("remote")], [cue("slate")]))
     expect schedule.cancel(withdrawn)
-    replacement = schedule.add(simple("studio", time("10:00:00;00")))
+    replacement = schedule.add(simple("studio", drop_frame("10:00:00;00")))
     expect not schedule.cancel(withdrawn)
-    expect outcomes_at(edit schedule, time("10:00:00;00")) == [:fired(:committed)]
+    expect outcomes_at(edit schedule, drop_frame("10:00:00;00")) == [:fired(:committed)]
     expect not schedule.cancel(replacement)
   })
 
@@ -216,10 +214,10 @@ test "a canceled salvo never fires, and its id doesn't reach one that replaces i
 }
 
 test "salvos that are dropped because the clock ended the loop are logged" {
-  HouseClock.set(time("09:00:00:00", 0, :fps_30))
+  HouseClock.set(at("09:00:00:00", 0, :fps_30))
   expect with_schedule(:fps_29_97_drop, (edit schedule) => {
-    _ = schedule.add(simple("weather", time("10:05:00;02")))
-    _ = schedule.add(simple("news", time("10:00:00;00")))
+    _ = schedule.add(simple("weather", drop_frame("10:05:00;02")))
+    _ = schedule.add(simple("news", drop_frame("10:00:00;00")))
     while schedule.next_time() is not none { _ = schedule.fire_next() }
   }) fails WrongRate { .. }
 

@@ -18,7 +18,7 @@ StudioClock is HouseClock {
   fn now(self) -> HouseClock.now { :reading(Studio.time()) }
 }
 
-fn at(second: Int, frames: Int) -> HouseTime {
+fn time_of_second(second: Int, frames: Int) -> HouseTime {
   HouseTime {
     day: 0,
     timecode: Timecode(:fps_29_97_drop, second / 3600, second / 60 % 60, second % 60, frames),
@@ -44,13 +44,18 @@ fn play_day(edit schedule: Schedule) {
   for index in 0..seconds_per_day {
     second = index * 7 % seconds_per_day
     takes: List<Take> = [counted_take(), counted_take(), counted_take()]
-    _ = schedule.add(Salvo { name: "{second}", at: at(second, salvo_frame), window: 0, takes })
+    _ = schedule.add(Salvo {
+      name: "{second}",
+      at: time_of_second(second, salvo_frame),
+      window: 0,
+      takes,
+    })
   }
 
   for second in 0..seconds_per_day {
     first = if second % 60 == 0 and second % 600 != 0 { 2 } else { 0 }
     for frames in first..30 {
-      Studio.set_time(at(second, frames))
+      Studio.set_time(time_of_second(second, frames))
       is_right = match schedule.fire_next() {
         some(report) => frames == salvo_frame
           and report.name == "{second}"
@@ -64,7 +69,7 @@ fn play_day(edit schedule: Schedule) {
 }
 
 fn main() {
-  with Studio = StudioState { now: at(0, 0) } {
+  with Studio = StudioState { now: time_of_second(0, 0) } {
     with HouseClock = StudioClock {} {
       salvo.with_schedule(:fps_29_97_drop, (edit schedule) => play_day(edit schedule))
     }

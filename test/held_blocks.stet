@@ -17,7 +17,7 @@ fn StudioState.frame(self) -> Int { @now }
 type StudioClock {}
 
 StudioClock is HouseClock {
-  fn now(self) -> HouseClock.now { :reading(at(Studio.frame())) }
+  fn now(self) -> HouseClock.now { :reading(time_of_frame(Studio.frame())) }
 }
 
 // Keeps 50,000 lines out of the test's output.
@@ -29,7 +29,7 @@ QuietLog is Log {
   fn record(self, _record: system.LogRecord) {}
 }
 
-fn at(frame: Int) -> HouseTime {
+fn time_of_frame(frame: Int) -> HouseTime {
   HouseTime.from_frame_count(:fps_25, frame) else panic("it's on day 0")
 }
 
@@ -37,19 +37,19 @@ fn at(frame: Int) -> HouseTime {
 fn add_held(edit schedule: Schedule, blocks: Int) {
   for index in 0..count {
     block = "block {index % blocks}"
-    _ = schedule.add(Salvo { name: "held", at: at(index), window: 0, takes: [], block })
+    _ = schedule.add(Salvo { name: "held", at: time_of_frame(index), window: 0, takes: [], block })
   }
 
   for index in 0..blocks {
     schedule.hold("block {index}")
-    schedule.set_hard_out("block {index}", at(2 * count - 1 - index))
+    schedule.set_hard_out("block {index}", time_of_frame(2 * count - 1 - index))
   }
 }
 
 // Returns how long it took. Each has to fire on its own frame.
 fn fire_others(edit schedule: Schedule) -> Duration {
   for frame in count..2 * count {
-    _ = schedule.add(Salvo { name: "other", at: at(frame), window: 0, takes: [] })
+    _ = schedule.add(Salvo { name: "other", at: time_of_frame(frame), window: 0, takes: [] })
   }
 
   start = Clock.monotonic()
@@ -67,7 +67,7 @@ fn fire_others(edit schedule: Schedule) -> Duration {
 fn fire_by_hand(edit schedule: Schedule) -> Duration {
   ids = List.filled_by(count, index => schedule.add(Salvo {
     name: "early",
-    at: at(3 * count + index),
+    at: time_of_frame(3 * count + index),
     window: 0,
     takes: [],
     block: "next",

@@ -1,13 +1,10 @@
 // Holds, releases and moves blocks of salvos. It uses only what the package's users see.
 
-import salvo {
-  BlockError, ClockError, HouseClock, HouseTime, Report, Schedule, Timecode, WaitingSalvo,
-  WrongRate,
-}
-import sim
+import salvo { BlockError, ClockError, HouseClock, Report, WaitingSalvo, WrongRate }
 import system { FakeLog }
 import salvo/devices { Devices }
-import ./evening { add_break, add_evening, at, fired, item, listed, reports_at }
+import ./helpers/times { at, drop_frame }
+import ./evening { add_break, add_evening, fired, item, listed, reports_at }
 
 with salvo, devices, Log = FakeLog.new()
 
@@ -47,10 +44,6 @@ test "a move shifts only the block's waiting salvos, whose ids still work" {
     expect schedule.move("psot", 1500) fails BlockError.no_salvos("psot")
     expect listed(schedule) == ["credits 21:58:00:00", "news 22:00:00:00"]
   })
-}
-
-fn drop_frame(timecode: Str, day: i32) -> HouseTime {
-  HouseTime { day, timecode: Timecode.parse(:fps_29_97_drop, timecode) }
 }
 
 test "a move counts real frames, crosses midnight, and keeps ties in the order added" {

@@ -2,13 +2,14 @@
 
 import salvo {
   ClockError, Fallback, Fault, FireError, HouseClock, HouseTime, Report, Salvo, SalvoId, Schedule,
-  Take, TakeFailure, Timecode, WrongRate,
+  Take, TakeFailure, WrongRate,
 }
 import sim
 import system { FakeLog }
 import tasks
 import salvo/devices { Devices, change }
-import ./evening { add_evening, at, fired, item, listed, reports_at }
+import ./helpers/times { at }
+import ./evening { add_evening, fired, item, listed, reports_at }
 
 with salvo, devices, Log = FakeLog.new()
 
@@ -96,7 +97,7 @@ test "without a good reading of the clock, it's refused and the salvo goes on wa
   salvo.with_schedule(:fps_25, (edit schedule) => {
     id = schedule.add(ad_break())
     expect schedule.fire_now(id) fails ClockError.no_signal
-    HouseClock.set(HouseTime { day: 0, timecode: Timecode(:fps_30, 21, 44, 0, 0) })
+    HouseClock.set(at("21:44:00:00", rate: :fps_30))
     expect schedule.fire_now(id) fails WrongRate { expected: :fps_25, found: :fps_30 }
     HouseClock.now.answer_next(each(:canceled, :timed_out))
     expect schedule.fire_now(id) fails ClockError.interrupted

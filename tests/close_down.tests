@@ -6,7 +6,8 @@ import sim
 import system { FakeLog }
 import tasks
 import salvo/devices { Devices, change }
-import ./evening { at }
+import ./helpers/interrupting { interrupt }
+import ./helpers/times { at }
 import ./studio { Rack, ScriptedDevices, Studio }
 
 with salvo, Log = FakeLog.new()
@@ -24,16 +25,13 @@ const changes: [(Str, Str)] = [
 fn close_down(start: Duration, limit: Duration) -> Ending {
   sim.set_max_delay(0ms)
   HouseClock.set(at("10:00:00:00"))
-  tasks.cancel_when(
-    () => salvo.with_schedule(:fps_25, (edit schedule) => {
-      takes = changes.map(((control, state)) => change(control, state))
-      id = schedule.add(Salvo { name: "close-down", at: at("23:00:00:00"), window: 0, takes })
-      _ = tasks.sleep(start)
-      :fired(ending) = as_cleanup(() => schedule.fire_now(id)).outcome else panic("it's on time")
-      ending
-    }),
-    () => _ = tasks.sleep(limit),
-  )
+  interrupt(:cancel, limit, () => salvo.with_schedule(:fps_25, (edit schedule) => {
+    takes = changes.map(((control, state)) => change(control, state))
+    id = schedule.add(Salvo { name: "close-down", at: at("23:00:00:00"), window: 0, takes })
+    _ = tasks.sleep(start)
+    :fired(ending) = as_cleanup(() => schedule.fire_now(id)).outcome else panic("it's on time")
+    ending
+  }))
 }
 
 test "only the undo that hangs fails, whether the cancel comes before the cleanup or during it" {

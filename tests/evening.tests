@@ -1,13 +1,10 @@
 // The evening that the tests of blocks share. It uses only what the package's users see.
 
-import salvo { Fallback, HouseClock, HouseTime, Report, Salvo, SalvoId, Schedule, Timecode }
-import salvo/devices { Devices, change }
+import salvo { Fallback, HouseClock, HouseTime, Report, Salvo, SalvoId, Schedule }
+import salvo/devices { change }
+import ./helpers/times { at }
 
 with salvo
-
-pub fn at(timecode: Str, day: i32 = 0) -> HouseTime {
-  HouseTime { day, timecode: Timecode.parse(:fps_25, timecode) }
-}
 
 pub fn item(name: Str, at: HouseTime, take block: Text? = none) -> Salvo {
   Salvo { name, at, window: 5, takes: [change("program", name)], block }

@@ -6,6 +6,7 @@ import sim { Sim }
 import system { FakeLog }
 import tasks
 import salvo/devices { Devices, change }
+import ./helpers/interrupting { Interruption, interrupt }
 
 type Reading = answers | lags | hangs | panics
 
@@ -65,14 +66,9 @@ fn play(routes: [Route], wait: Duration) -> Ending {
   })
 }
 
-type Interruption = deadline | cancel
-
 // The interruption comes either during the last take, or during the first undo.
 fn play_interrupted(routes: [Route]) -> Ending {
-  match each(Interruption.all) {
-    :deadline => tasks.limit_waits(10s, () => play_anywhere(routes))
-    :cancel => tasks.cancel_when(() => play_anywhere(routes), () => _ = tasks.sleep(10s))
-  }
+  interrupt(each(Interruption.all), 10s, () => play_anywhere(routes))
 }
 
 // In a cleanup of the program's, the interruption doesn't end the last take's wait.

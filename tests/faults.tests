@@ -1,26 +1,23 @@
 // Runs four channels side by side, each with its own schedule, while calls to the clock and the
 // devices are lost or delayed and a deadline cuts in. It uses only what the package's users see.
 
-import salvo { Fallback, HouseClock, HouseTime, Report, Salvo, Timecode }
+import salvo { Fallback, HouseClock, Report, Salvo }
 import system { FakeLog }
 import tasks
 import salvo/devices { Devices, change }
+import ./helpers/times { at }
 
 with salvo, devices, Log = FakeLog.new()
 
 const channels: List<Text> = ["one", "two", "three", "four"]
 const controls: List<Text> = ["program", "server", "logo"]
 
-fn at(frames: Int) -> HouseTime {
-  HouseTime { day: 0, timecode: Timecode(:fps_25, 10, 0, 0, frames) }
-}
-
 // Keeps calling `fire_next` well past the salvo's time, and returns all that it reported.
 fn play_channel(channel: Str) -> List<Report> {
   salvo.with_schedule(:fps_25, (edit schedule) => {
     id = schedule.add(Salvo {
       name: channel,
-      at: at(2),
+      at: at("10:00:00:02"),
       window: 1,
       takes: controls.map(control => change("{channel} {control}", "live")),
       fallback: Fallback {
@@ -80,7 +77,8 @@ test "whatever fails, each channel's air is as its one report says" {
     Devices.read.answer_next(:no_answer)
   }
 
-  HouseClock.set(at(each(0, 4)))  // The salvos are either still to come, or already late.
+  // The salvos are either still to come, or already late.
+  HouseClock.set(at(each("10:00:00:00", "10:00:00:04")))
   limit = each(20ms, 100ms, 1s, 3h)
   reports =
     simulate(() => tasks.limit_waits(limit, () => tasks.map(channels, name => play_channel(name))))

@@ -1,9 +1,10 @@
 // Runs blocks into their hard outs. It uses only what the package's users see.
 
-import salvo { BlockError, HouseClock, HouseTime, Report, SalvoId, Timecode, WrongRate }
+import salvo { BlockError, HouseClock, Report, SalvoId, WrongRate }
 import system { FakeLog }
 import salvo/devices { Devices }
-import ./evening { add_evening, at, fired, item, listed, reports_at }
+import ./helpers/times { at }
+import ./evening { add_evening, fired, item, listed, reports_at }
 
 with salvo, devices, Log = FakeLog.new()
 
@@ -86,7 +87,7 @@ test "a hard out that's refused leaves the one that the block had" {
   salvo.with_schedule(:fps_25, (edit schedule) => {
     _ = schedule.add(item("credits", at("22:05:00:00"), "post"))
     schedule.set_hard_out("post", at("22:00:00:00"))
-    other_rate = HouseTime { day: 0, timecode: Timecode(:fps_30, 21, 0, 0, 0) }
+    other_rate = at("21:00:00:00", rate: :fps_30)
     expect schedule.set_hard_out("post", other_rate) fails WrongRate { found: :fps_30, .. }
     expect schedule.set_hard_out("psot", at("21:00:00:00")) fails BlockError.no_salvos("psot")
     expect not schedule.clear_hard_out("psot")

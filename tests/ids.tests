@@ -1,18 +1,15 @@
 // Offers schedules each other's ids. It uses only what the package's users see.
 
-import salvo { HouseClock, HouseTime, Salvo, SalvoId, Schedule, Timecode }
+import salvo { HouseClock, Salvo, SalvoId }
 import system { FakeLog }
 import tasks
 import salvo/devices { Devices, change }
+import ./helpers/times { at }
 
 with salvo, devices, Log = FakeLog.new()
 
-fn at(hours: Int) -> HouseTime {
-  HouseTime { day: 0, timecode: Timecode(:fps_25, hours, 0, 0, 0) }
-}
-
 fn news(hours: Int) -> Salvo {
-  Salvo { name: "news", at: at(hours), window: 5, takes: [change("program", "news")] }
+  Salvo { name: "news", at: at("{hours}:00:00:00"), window: 5, takes: [change("program", "news")] }
 }
 
 fn play_regional(main_id: SalvoId) {
@@ -22,7 +19,7 @@ fn play_regional(main_id: SalvoId) {
     expect id != main_id
     expect not regional.has(main_id) and not regional.cancel(main_id)
 
-    HouseClock.set(at(18))
+    HouseClock.set(at("18:00:00:00"))
     expect regional.fire_next() is some(report) and report.id == id and report.frames_late == 0
   })
 

@@ -1,10 +1,11 @@
 // Runs README.md's loop for an overrun in simulated time. It uses only what the package's users
 // see.
 
-import salvo { ClockError, HouseClock, HouseTime, Report, Schedule, Timecode }
+import salvo { ClockError, HouseClock, Report, Schedule }
 import system { FakeLog }
 import tasks
 import salvo/devices { Devices }
+import ./helpers/times { drop_frame }
 import ./evening { item }
 
 shared port Match = Referee { is_over, blow_whistle }
@@ -16,15 +17,11 @@ fn Referee.blow_whistle(edit self) { @has_blown = true }
 
 with salvo, devices, Match = Referee {}, Log = FakeLog.new()
 
-fn at(timecode: Str) -> HouseTime {
-  HouseTime { day: 0, timecode: Timecode.parse(:fps_29_97_drop, timecode) }
-}
-
 fn show(report: Report) { Log.line("{report.name}") }
 
 fn play_after_match(edit schedule: Schedule, block: Str) {
   schedule.hold(block)
-  schedule.set_hard_out(block, at("22:00:00;00"))
+  schedule.set_hard_out(block, drop_frame("22:00:00;00"))
   var is_held = true
 
   while not schedule.is_empty() {
@@ -47,13 +44,13 @@ fn play_after_match(edit schedule: Schedule, block: Str) {
 // air.
 fn match_ends_by(timecode: Str) -> List<Text> {
   Devices.add("program", "match")
-  HouseClock.set(at("21:59:49;00"))
+  HouseClock.set(drop_frame("21:59:49;00"))
   _ = tasks.all(
     () => salvo.with_schedule(:fps_29_97_drop, (edit schedule) => {
-      _ = schedule.add(item("break", at("21:45:00;02"), "post"))
-      _ = schedule.add(item("credits", at("21:45:03;02"), "post"))
-      _ = schedule.add(item("logo", at("21:59:50;00")))
-      _ = schedule.add(item("news", at("22:00:00;00")))
+      _ = schedule.add(item("break", drop_frame("21:45:00;02"), "post"))
+      _ = schedule.add(item("credits", drop_frame("21:45:03;02"), "post"))
+      _ = schedule.add(item("logo", drop_frame("21:59:50;00")))
+      _ = schedule.add(item("news", drop_frame("22:00:00;00")))
       play_after_match(edit schedule, "post")
     }),
     () => {
@@ -61,7 +58,7 @@ fn match_ends_by(timecode: Str) -> List<Text> {
       HouseClock.lose_signal()
       Match.blow_whistle()
       _ = tasks.sleep(1s)
-      HouseClock.set(at(timecode))
+      HouseClock.set(drop_frame(timecode))
     },
   )
 
@@ -76,11 +73,11 @@ test match_ends_by {
 
 test "schedules that run at once have their own blocks, even of the same name" {
   Devices.add("program", "match")
-  HouseClock.set(at("21:59:59;00"))
+  HouseClock.set(drop_frame("21:59:59;00"))
   _ = tasks.map_index(3, channel => salvo.with_schedule(:fps_29_97_drop, (edit schedule) => {
-    _ = schedule.add(item("break {channel}", at("21:59:59;15"), "post"))
+    _ = schedule.add(item("break {channel}", drop_frame("21:59:59;15"), "post"))
     if channel == 0 { schedule.hold("post") }
-    if channel == 1 { schedule.set_hard_out("post", at("21:59:59;10")) }
+    if channel == 1 { schedule.set_hard_out("post", drop_frame("21:59:59;10")) }
     while schedule.next_time() is not none {
       if schedule.fire_next() is none { _ = tasks.sleep(2ms) }
     }

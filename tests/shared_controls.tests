@@ -1,16 +1,13 @@
 // Rolls salvos back while an operator or another schedule uses the same controls. It uses only
 // what the package's users see.
 
-import salvo { Ending, Fault, HouseClock, HouseTime, Salvo, Take, TakeFailure, Timecode }
+import salvo { Ending, Fault, HouseClock, Salvo, Take, TakeFailure }
 import system { FakeLog }
 import tasks
 import salvo/devices { Devices, change }
+import ./helpers/times { at }
 
 with salvo, devices, Log = FakeLog.new()
-
-fn at(timecode: Str) -> HouseTime {
-  HouseTime { day: 0, timecode: Timecode.parse(:fps_25, timecode) }
-}
 
 fn set_up() {
   HouseClock.set(at("10:00:00:00"))

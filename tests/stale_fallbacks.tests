@@ -1,15 +1,12 @@
 // Reads the clock late, for salvos whose fallbacks have windows of their own. It uses only what the
 // package's users see.
 
-import salvo { Fallback, HouseClock, HouseTime, Outcome, Salvo, Timecode }
+import salvo { Fallback, HouseClock, HouseTime, Outcome, Salvo }
 import system { FakeLog }
 import salvo/devices { Devices, change }
+import ./helpers/times { at }
 
 with salvo, devices, Log = FakeLog.new()
-
-fn at(timecode: Str, day: i32 = 0) -> HouseTime {
-  HouseTime { day, timecode: Timecode.parse(:fps_25, timecode) }
-}
 
 fn item(name: Str, timecode: Str, take fallback: Fallback? = none) -> Salvo {
   Salvo { name, at: at(timecode), window: 5, takes: [change("program", name)], fallback }

@@ -5,7 +5,7 @@ import salvo { HouseClock, Report, Salvo }
 import sim { Sim }
 import system
 import salvo/devices { Devices, change }
-import ./evening { at }
+import ./helpers/times { at }
 import ./studio { Rack, Studio }
 
 port Journal {

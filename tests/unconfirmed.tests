@@ -5,7 +5,8 @@ import salvo { Ending, HouseClock, Salvo, TakeFailure }
 import sim
 import tasks
 import salvo/devices { Devices, change }
-import ./evening { at }
+import ./helpers/interrupting { Interruption, interrupt }
+import ./helpers/times { at }
 import ./studio { Rack, ScriptedDevices, Step, Studio }
 
 with salvo, Studio = Rack {}
@@ -57,17 +58,8 @@ test "a control is sent nothing if its first read panics" {
 
 test "a change that's confirmed isn't set back, if no wait of its provider's was cut short" {
   Studio.usual_set = [:shields(20ms), :acts, :shields(40ms)]
-  ending = play_until(each(Interruption.all), each(10ms, 30ms), [("program", "remote")])
+  ending = interrupt(each(Interruption.all), each(10ms, 30ms), () => play([("program", "remote")]))
   expect ending == :committed and Studio.sent == ["program=remote"]
-}
-
-type Interruption = deadline | cancel
-
-fn play_until(interruption: Interruption, limit: Duration, changes: [(Str, Str)]) -> Ending {
-  match interruption {
-    :deadline => tasks.limit_waits(limit, () => play(changes))
-    :cancel => tasks.cancel_when(() => play(changes), () => _ = tasks.sleep(limit))
-  }
 }
 
 fn each_wait() -> Step { each(:waits(20ms), :settles(20ms), :shields(20ms)) }
@@ -83,7 +75,8 @@ test "whatever its provider does, a change is set back once exactly if it's sent
   Studio.scripts["program=remote"] = [each_step(), :acts, each_step()]
   Studio.scripts["program=studio"] = each([:acts], [:acts, :panics], [:acts, :waits(1h)])
   limit = each(10ms, 20ms, 30ms, 40ms, 50ms, 60ms, 1m)
-  ending = play_until(each(Interruption.all), limit, [("logo", "on"), ("program", "remote")])
+  ending =
+    interrupt(each(Interruption.all), limit, () => play([("logo", "on"), ("program", "remote")]))
 
   // A set that's interrupted before it reaches the provider has still been tried.
   tried = Devices.set.calls.map(call => "{call.args.control}={call.args.state}")

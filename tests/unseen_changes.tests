@@ -2,13 +2,13 @@
 // its send can't be seen, so the undo restores the state that was read. It uses only what the
 // package's users see.
 
-import salvo { Ending, HouseClock }
+import salvo { HouseClock }
 import sim
 import tasks
 import salvo/devices { Devices }
-import ./evening { at }
-import ./shared_controls { play, server_refused }
+import ./helpers/times { at }
 import ./studio { Rack, ScriptedDevices, Studio }
+import ./shared_controls { play, server_refused }
 
 with salvo, Studio = Rack { usual_read: [:waits(50ms), :acts], usual_set: [:waits(50ms), :acts] }
 with Devices = ScriptedDevices {}
