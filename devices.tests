@@ -2,12 +2,11 @@ import runs
 import sim
 import ./firing { Ending, TakeFailure }
 import ./tests/helpers/interrupting { Interruption, interrupt }
+import ./tests/helpers/salvos { takes_for }
 
 with devices
 
-fn fire(changes: [(Str, Str)]) -> Ending {
-  runs.keeping(() => firing.fire(changes.map(((control, state)) => change(control, state))))
-}
+fn fire(changes: [(Str, Str)]) -> Ending { runs.keeping(() => firing.fire(takes_for(changes))) }
 
 test "a rollback restores what each take replaced, even on a control that was set twice" {
   Devices.add("program", "studio")

@@ -3,8 +3,10 @@
 import salvo { BlockError, ClockError, HouseClock, Report, WaitingSalvo, WrongRate }
 import system { FakeLog }
 import salvo/devices { Devices }
+import ./helpers/evening { ad_break, add_evening }
+import ./helpers/reports { fired, listed, reports_at }
+import ./helpers/salvos { item }
 import ./helpers/times { at, drop_frame }
-import ./evening { add_break, add_evening, fired, item, listed, reports_at }
 
 with salvo, devices, Log = FakeLog.new()
 
@@ -142,11 +144,11 @@ test "a release needs a hold and a good reading, and can bring a block forward" 
 
 test "a hold outlasts its block's salvos, covers new ones, and doesn't hide their being dropped" {
   salvo.with_schedule(:fps_25, (edit schedule) => {
-    ad_break = add_break(edit schedule)
+    first = schedule.add(ad_break("post"))
     schedule.hold("post")
     expect schedule.next_time() is none and not schedule.is_empty()
 
-    expect schedule.cancel(ad_break)
+    expect schedule.cancel(first)
     id = schedule.add(item("promo", at("21:50:00:00"), "post"))
     expect reports_at(edit schedule, at("21:55:00:00")).is_empty()
     expect schedule.list()

@@ -1,24 +1,19 @@
 // Fires waiting salvos by hand. It uses only what the package's users see.
 
 import salvo {
-  ClockError, Fallback, Fault, FireError, HouseClock, HouseTime, Report, Salvo, SalvoId, Schedule,
-  Take, TakeFailure, WrongRate,
+  ClockError, Fault, FireError, HouseClock, HouseTime, Report, Salvo, SalvoId, Schedule, Take,
+  TakeFailure, WrongRate,
 }
 import sim
 import system { FakeLog }
 import tasks
 import salvo/devices { Devices, change }
+import ./helpers/evening { ad_break, add_evening, news }
+import ./helpers/reports { fired, listed, reports_at }
+import ./helpers/salvos { item }
 import ./helpers/times { at }
-import ./evening { add_evening, fired, item, listed, reports_at }
 
 with salvo, devices, Log = FakeLog.new()
-
-fn ad_break() -> Salvo {
-  slate = Fallback { name: "slate", takes: [change("program", "slate")], window: 250 }
-  Salvo { ..item("break", at("21:45:00:00")), fallback: slate }
-}
-
-fn news() -> Salvo { item("news", at("22:00:00:00")) }
 
 fn fire_at(edit schedule: Schedule, id: SalvoId, now: HouseTime) -> Report {
   HouseClock.set(now)
@@ -68,7 +63,7 @@ test "an id that was fired, canceled or given out by another schedule is refused
 test "the rest of its block stays where it was, and moves without it" {
   Devices.add("program", "studio")
   salvo.with_schedule(:fps_25, (edit schedule) => {
-    id = schedule.add(Salvo { ..ad_break(), block: "post" })
+    id = schedule.add(ad_break("post"))
     wrap = schedule.add(item("wrap", at("21:48:00:00"), "post"))
     credits = schedule.add(item("credits", at("21:57:00:00"), "post"))
     expect fire_at(edit schedule, wrap, at("21:40:00:00")) == fired(wrap, "wrap")

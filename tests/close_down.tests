@@ -5,10 +5,11 @@ import salvo { Ending, HouseClock, Salvo, TakeFailure }
 import sim
 import system { FakeLog }
 import tasks
-import salvo/devices { Devices, change }
+import salvo/devices { Devices }
 import ./helpers/interrupting { interrupt }
+import ./helpers/salvos { takes_for }
+import ./helpers/studio { Rack, ScriptedDevices, Studio }
 import ./helpers/times { at }
-import ./studio { Rack, ScriptedDevices, Studio }
 
 with salvo, Log = FakeLog.new()
 with Studio = Rack { usual_read: [:waits(50ms), :acts], usual_set: [:waits(50ms), :acts] }
@@ -26,7 +27,7 @@ fn close_down(start: Duration, limit: Duration) -> Ending {
   sim.set_max_delay(0ms)
   HouseClock.set(at("10:00:00:00"))
   interrupt(:cancel, limit, () => salvo.with_schedule(:fps_25, (edit schedule) => {
-    takes = changes.map(((control, state)) => change(control, state))
+    takes = takes_for(changes)
     id = schedule.add(Salvo { name: "close-down", at: at("23:00:00:00"), window: 0, takes })
     _ = tasks.sleep(start)
     :fired(ending) = as_cleanup(() => schedule.fire_now(id)).outcome else panic("it's on time")

@@ -1,25 +1,26 @@
 // Interrupts salvos whose devices have trouble with reads, but still take what they're sent. It
 // uses only what the package's users see.
 
-import salvo { Ending, Fault, HouseClock, HouseTime, Salvo, Take, TakeFailure, Timecode }
+import salvo { Ending, TakeFailure }
 import sim { Sim }
 import system { FakeLog }
 import tasks
 import salvo/devices { Devices, change }
 import ./helpers/interrupting { Interruption, interrupt }
+import ./helpers/salvos { play, server_take }
 
 type Reading = answers | lags | hangs | panics
 
 data Route { reading: Reading, set_time: Duration = 0s, is_taken_over: Bool = false }
 
 // A control's name is its route's position. Every route works until the rollback begins.
-shared type Router { routes: List<Route> = [], is_rolling_back: Bool = false, sent: List<Int> = [] }
+shared type Router { routes: List<Route> = [], taken: Int = 0, sent: List<Int> = [] }
 
 fn position(control: Str) -> Int { control.to_int() else panic("a control's name is a number") }
 
 Router is Devices {
   fn read(self, control: Str) -> Devices.read {
-    if not @is_rolling_back { return :state("off") }
+    if @taken < @routes.size { return :state("off") }
     route = @routes[position(control)]
     match route.reading {
       :answers => {}
@@ -35,6 +36,8 @@ Router is Devices {
     if state == "off" {
       @sent.push(position(control))
       Sim.delay(@routes[position(control)].set_time.ms())
+    } else {
+      @taken += 1
     }
 
     :done
@@ -44,26 +47,9 @@ Router is Devices {
 with salvo, Devices = Router {}, Log = FakeLog.new()
 
 // Turns each route on, and then has a take that's refused after a wait.
-fn play(routes: [Route], wait: Duration) -> Ending {
-  at = HouseTime { day: 0, timecode: Timecode(:fps_25, 10, 0, 0, 0) }
-  HouseClock.set(at)
+fn play_routes(routes: [Route], wait: Duration) -> Ending {
   Devices.routes = routes
-  salvo.with_schedule(:fps_25, (edit schedule) => {
-    var takes = List.filled_by(routes.size, index => change("{index}", "on"))
-    takes.push(Take {
-      name: "server",
-      run: () => {
-        Devices.is_rolling_back = true
-        _ = tasks.sleep(wait)
-        fail Fault.refused("no clip")
-      },
-      undo: _ => panic("it never succeeds"),
-    })
-
-    _ = schedule.add(Salvo { name: "salvo", at, window: 5, takes })
-    some(:fired(ending)) = schedule.fire_next()?.outcome else panic("the salvo is on time")
-    ending
-  })
+  play(() => List.filled_by(routes.size, index => change("{index}", "on")) + [server_take(wait)])
 }
 
 // The interruption comes either during the last take, or during the first undo.
@@ -74,9 +60,9 @@ fn play_interrupted(routes: [Route]) -> Ending {
 // In a cleanup of the program's, the interruption doesn't end the last take's wait.
 fn play_anywhere(routes: [Route]) -> Ending {
   if each(false, true) {
-    as_cleanup(() => play(routes, each(10_010ms, 9990ms)))
+    as_cleanup(() => play_routes(routes, each(10_010ms, 9990ms)))
   } else {
-    play(routes, each(1h, 9990ms))
+    play_routes(routes, each(1h, 9990ms))
   }
 }
 
@@ -93,19 +79,20 @@ test "a read that's merely slow still protects an operator's change after an int
 }
 
 test "until its task is interrupted, a read has no limit" {
-  expect play([Route { reading: :hangs, is_taken_over: true }], 1s) is :needs_operator(_, [_])
+  expect play_routes([Route { reading: :hangs, is_taken_over: true }], 1s)
+    is :needs_operator(_, [_])
   expect Devices.sent.is_empty()
 }
 
 test "a read that panics doesn't keep the old state from being sent" {
   sim.allow_panics(1)
-  expect play([Route { reading: :panics }], 1s) is :rolled_back(_)
+  expect play_routes([Route { reading: :panics }], 1s) is :rolled_back(_)
   expect Devices.sent == [0]
 }
 
 test "a program can allow a rollback longer than the 5 seconds after an interruption" {
   routes = List.filled(3, Route { reading: :lags, set_time: 4s })
-  ending = tasks.limit_waits(1s, () => tasks.uncanceled(30s, () => play(routes, 2s)))
+  ending = tasks.limit_waits(1s, () => tasks.uncanceled(30s, () => play_routes(routes, 2s)))
   expect ending is :rolled_back(_) and Devices.sent == [2, 1, 0]
 }
 

@@ -3,8 +3,10 @@
 import salvo { BlockError, HouseClock, Report, SalvoId, WrongRate }
 import system { FakeLog }
 import salvo/devices { Devices }
+import ./helpers/evening { add_evening }
+import ./helpers/reports { fired, listed, reports_at }
+import ./helpers/salvos { item }
 import ./helpers/times { at }
-import ./evening { add_evening, fired, item, listed, reports_at }
 
 with salvo, devices, Log = FakeLog.new()
 

@@ -1,25 +1,23 @@
 // Offers schedules each other's ids. It uses only what the package's users see.
 
-import salvo { HouseClock, Salvo, SalvoId }
+import salvo { HouseClock, SalvoId }
 import system { FakeLog }
 import tasks
-import salvo/devices { Devices, change }
+import salvo/devices { Devices }
+import ./helpers/evening { news }
+import ./helpers/salvos { item }
 import ./helpers/times { at }
 
 with salvo, devices, Log = FakeLog.new()
 
-fn news(hours: Int) -> Salvo {
-  Salvo { name: "news", at: at("{hours}:00:00:00"), window: 5, takes: [change("program", "news")] }
-}
-
 fn play_regional(main_id: SalvoId) {
   Devices.add("program", "studio")
   salvo.with_schedule(:fps_25, (edit regional) => {
-    id = regional.add(news(18))
+    id = regional.add(news())
     expect id != main_id
     expect not regional.has(main_id) and not regional.cancel(main_id)
 
-    HouseClock.set(at("18:00:00:00"))
+    HouseClock.set(news().at)
     expect regional.fire_next() is some(report) and report.id == id and report.frames_late == 0
   })
 
@@ -28,14 +26,14 @@ fn play_regional(main_id: SalvoId) {
 
 test "an id from a schedule that's still running doesn't reach another schedule's salvo" {
   salvo.with_schedule(:fps_25, (edit main) => {
-    id = main.add(news(18))
+    id = main.add(news())
     play_regional(id)
     expect main.has(id)
   })
 }
 
 test "an id from a schedule that has ended doesn't reach another schedule's salvo" {
-  play_regional(salvo.with_schedule(:fps_25, (edit main) => main.add(news(18))))
+  play_regional(salvo.with_schedule(:fps_25, (edit main) => main.add(news())))
 }
 
 type Hours = List<Hour> where it.size <= 4
@@ -49,7 +47,7 @@ type Channels = List<Channel> where it.size <= 4
 // Fills a schedule, offers it the ids of others, and returns its own.
 fn fill(hours: [Hour], others: [SalvoId]) -> List<SalvoId> {
   salvo.with_schedule(:fps_25, (edit schedule) => {
-    ids = hours.map(hour => schedule.add(news(hour)))
+    ids = hours.map(hour => schedule.add(item("news", at("{hour}:00:00:00"))))
     _ = tasks.sleep(1s)
     for other in others {
       expect not schedule.has(other) and not schedule.cancel(other)

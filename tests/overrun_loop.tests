@@ -5,8 +5,8 @@ import salvo { ClockError, HouseClock, Report, Schedule }
 import system { FakeLog }
 import tasks
 import salvo/devices { Devices }
+import ./helpers/salvos { item }
 import ./helpers/times { drop_frame }
-import ./evening { item }
 
 shared port Match = Referee { is_over, blow_whistle }
 

@@ -1,53 +1,23 @@
 // Rolls salvos back while an operator or another schedule uses the same controls. It uses only
 // what the package's users see.
 
-import salvo { Ending, Fault, HouseClock, Salvo, Take, TakeFailure }
+import salvo { Ending, TakeFailure }
 import system { FakeLog }
 import tasks
 import salvo/devices { Devices, change }
-import ./helpers/times { at }
+import ./helpers/salvos { play, server_refused, server_take, takes_for }
 
 with salvo, devices, Log = FakeLog.new()
 
 fn set_up() {
-  HouseClock.set(at("10:00:00:00"))
   Devices.add("program", "studio")
   Devices.add("logo", "off")
-}
-
-fn server_take() -> Take {
-  Take {
-    name: "server",
-    run: () => {
-      _ = tasks.sleep(1s)
-      fail Fault.refused("no clip")
-    },
-    undo: _ => panic("it never succeeds"),
-  }
-}
-
-pub const server_refused = TakeFailure { name: "server", fault: :refused("no clip") }
-
-// Runs a schedule whose one salvo makes these changes, and then has the server take.
-pub fn play(timecode: Str, changes: [(Str, Str)]) -> Ending {
-  salvo.with_schedule(:fps_25, (edit schedule) => {
-    takes = changes.map(((control, state)) => change(control, state)) + [server_take()]
-    _ = schedule.add(Salvo { name: "salvo", at: at(timecode), window: 5, takes })
-    for _ in 0..1000 {
-      if schedule.fire_next()?.outcome is some(:fired(ending)) { return ending }
-      _ = tasks.sleep(2ms)
-    }
-
-    panic("the salvo didn't fire within two seconds")
-  }) catch failure {
-    panic("{failure}")
-  }
 }
 
 // The operator acts while the server take is waiting.
 fn play_beside(changes: [(Str, Str)], operator: concurrent fn()) -> Ending {
   tasks.all(
-    () => play("10:00:00:00", changes),
+    () => play(() => takes_for(changes) + [server_take()]),
     () => {
       _ = tasks.sleep(500ms)
       operator()
@@ -70,8 +40,8 @@ test "a rollback leaves an operator's change on air, says so, and undoes the res
 test "of two salvos that overlap on a control, the one that's left on air needs an operator" {
   set_up()
   (first, second) = tasks.all(
-    () => play("10:00:00:00", [("program", "remote")]),
-    () => play("10:00:00:12", [("program", "ads")]),
+    () => play(() => [change("program", "remote"), server_take()]),
+    () => play(() => [change("program", "ads"), server_take()], due: "10:00:00:12"),
   )
   expect Devices.changes == ["program=remote", "program=ads", "program=remote"]
   expect first == :needs_operator(server_refused, [left_alone("program to remote", "ads")])

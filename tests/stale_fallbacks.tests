@@ -1,28 +1,21 @@
 // Reads the clock late, for salvos whose fallbacks have windows of their own. It uses only what the
 // package's users see.
 
-import salvo { Fallback, HouseClock, HouseTime, Outcome, Salvo }
+import salvo { HouseClock, HouseTime, Outcome }
 import system { FakeLog }
-import salvo/devices { Devices, change }
+import salvo/devices { Devices }
+import ./helpers/salvos { item, stand_in }
 import ./helpers/times { at }
 
 with salvo, devices, Log = FakeLog.new()
-
-fn item(name: Str, timecode: Str, take fallback: Fallback? = none) -> Salvo {
-  Salvo { name, at: at(timecode), window: 5, takes: [change("program", name)], fallback }
-}
-
-fn stand_in(name: Str, window: Size?) -> Fallback {
-  Fallback { name, takes: [change("program", name)], window }
-}
 
 test "after a stall, stale fallbacks are skipped and the salvo that's on time fires" {
   Devices.add("program", "studio", :slow(120ms))
   HouseClock.set(at("10:00:20:00"))
   salvo.with_schedule(:fps_25, (edit schedule) => {
-    _ = schedule.add(item("ads", "10:00:00:00", stand_in("slate", 50)))
-    _ = schedule.add(item("promo", "10:00:10:00", stand_in("filler", 50)))
-    _ = schedule.add(item("news", "10:00:20:00"))
+    _ = schedule.add(item("ads", at("10:00:00:00"), fallback: stand_in("slate", 50)))
+    _ = schedule.add(item("promo", at("10:00:10:00"), fallback: stand_in("filler", 50)))
+    _ = schedule.add(item("news", at("10:00:20:00")))
     var reports = List<(Text, Int, Outcome)>()
     while schedule.fire_next() is some(report) {
       reports.push((report.name, report.frames_late, report.outcome))
@@ -44,7 +37,7 @@ fn first_read_at(timecode: Str, fallback_window: Size?, now: HouseTime) -> List<
   Devices.add("program", "studio")
   HouseClock.set(now)
   salvo.with_schedule(:fps_25, (edit schedule) => {
-    _ = schedule.add(item("ads", timecode, stand_in("slate", fallback_window)))
+    _ = schedule.add(item("ads", at(timecode), fallback: stand_in("slate", fallback_window)))
     expect (schedule.fire_next()?.outcome == :skipped) == Devices.changes.is_empty()
   })
 

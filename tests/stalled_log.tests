@@ -4,9 +4,10 @@
 import salvo { HouseClock, Report, Salvo }
 import sim { Sim }
 import system
-import salvo/devices { Devices, change }
+import salvo/devices { Devices }
+import ./helpers/salvos { takes_for }
+import ./helpers/studio { Rack, Studio }
 import ./helpers/times { at }
-import ./studio { Rack, Studio }
 
 port Journal {
   note(event: Str)
@@ -52,7 +53,7 @@ fn fire_credits(changes: [(Str, Str)]) -> Report {
   sim.set_max_delay(0ms)
   HouseClock.set(at("21:59:59:00"))
   salvo.with_schedule(:fps_25, (edit schedule) => {
-    takes = changes.map(((control, state)) => change(control, state))
+    takes = takes_for(changes)
     id = schedule.add(Salvo {
       name: "credits",
       at: at("21:59:59:20"),

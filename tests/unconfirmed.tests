@@ -1,35 +1,26 @@
 // Tests that a change which may have landed is set back, however it comes to be unconfirmed. It
 // uses only what the package's users see.
 
-import salvo { Ending, HouseClock, Salvo, TakeFailure }
+import salvo { Ending, TakeFailure }
 import sim
 import tasks
-import salvo/devices { Devices, change }
+import salvo/devices { Devices }
 import ./helpers/interrupting { Interruption, interrupt }
-import ./helpers/times { at }
-import ./studio { Rack, ScriptedDevices, Step, Studio }
+import ./helpers/salvos { play, takes_for }
+import ./helpers/studio { Rack, ScriptedDevices, Step, Studio }
 
 with salvo, Studio = Rack {}
 with Devices = ScriptedDevices {}
-
-fn play(changes: [(Str, Str)]) -> Ending {
-  sim.set_max_delay(0ms)
-  HouseClock.set(at("10:00:00:00"))
-  salvo.with_schedule(:fps_25, (edit schedule) => {
-    takes = changes.map(((control, state)) => change(control, state))
-    _ = schedule.add(Salvo { name: "salvo", at: at("10:00:00:00"), window: 5, takes })
-    some(:fired(ending)) = schedule.fire_next()?.outcome else panic("the salvo is on time")
-    ending
-  })
-}
 
 fn is_only_program_in_doubt(ending: Ending) -> Bool {
   ending is :needs_operator(TakeFailure { name: "program to remote", fault: :unconfirmed(_) }, [])
 }
 
 fn landed_by_deadline(limit: Duration) -> List<Text> {
+  sim.set_max_delay(0ms)
   Studio.usual_set = [:waits(20ms), :acts, :settles(40ms)]
-  ending = tasks.limit_waits(limit, () => play([("logo", "on"), ("program", "remote")]))
+  ending =
+    tasks.limit_waits(limit, () => play(() => takes_for([("logo", "on"), ("program", "remote")])))
   expect is_only_program_in_doubt(ending)
   Studio.landed
 }
@@ -44,7 +35,7 @@ const three_changes: [(Str, Str)] = [("logo", "on"), ("program", "remote"), ("ke
 test "a change is set back if its provider panics just after the control has switched" {
   sim.allow_panics(1)
   Studio.scripts["program=remote"] = [:acts, :panics]
-  expect is_only_program_in_doubt(play(three_changes))
+  expect is_only_program_in_doubt(play(() => takes_for(three_changes)))
   expect Studio.landed == ["logo=on", "program=remote", "program=studio", "logo=off"]
   expect Studio.sent == Studio.landed
 }
@@ -52,13 +43,16 @@ test "a change is set back if its provider panics just after the control has swi
 test "a control is sent nothing if its first read panics" {
   sim.allow_panics(1)
   Studio.scripts["program?"] = [:panics]
-  expect is_only_program_in_doubt(play(three_changes))
+  expect is_only_program_in_doubt(play(() => takes_for(three_changes)))
   expect Studio.sent == ["logo=on", "logo=off"]
 }
 
 test "a change that's confirmed isn't set back, if no wait of its provider's was cut short" {
+  sim.set_max_delay(0ms)
   Studio.usual_set = [:shields(20ms), :acts, :shields(40ms)]
-  ending = interrupt(each(Interruption.all), each(10ms, 30ms), () => play([("program", "remote")]))
+  ending = interrupt(each(Interruption.all), each(10ms, 30ms), () => play(() => takes_for([
+    ("program", "remote"),
+  ])))
   expect ending == :committed and Studio.sent == ["program=remote"]
 }
 
@@ -70,13 +64,16 @@ fn each_step() -> Step {
 
 // The interruption comes in each of the three waits, as each one ends, or not at all.
 test "whatever its provider does, a change is set back once exactly if it's sent and unconfirmed" {
+  sim.set_max_delay(0ms)
   sim.allow_panics(2)
   Studio.scripts["program?"] = [each_wait(), :acts]
   Studio.scripts["program=remote"] = [each_step(), :acts, each_step()]
   Studio.scripts["program=studio"] = each([:acts], [:acts, :panics], [:acts, :waits(1h)])
   limit = each(10ms, 20ms, 30ms, 40ms, 50ms, 60ms, 1m)
-  ending =
-    interrupt(each(Interruption.all), limit, () => play([("logo", "on"), ("program", "remote")]))
+  ending = interrupt(each(Interruption.all), limit, () => play(() => takes_for([
+    ("logo", "on"),
+    ("program", "remote"),
+  ])))
 
   // A set that's interrupted before it reaches the provider has still been tried.
   tried = Devices.set.calls.map(call => "{call.args.control}={call.args.state}")
