@@ -11,8 +11,7 @@ import ./helpers/salvos { takes_for }
 import ./helpers/studio { Rack, ScriptedDevices, Studio }
 import ./helpers/times { at }
 
-with salvo, Log = FakeLog.new()
-with Studio = Rack { usual_read: [:waits(50ms), :acts], usual_set: [:waits(50ms), :acts] }
+with salvo, Studio = Rack {}, Log = FakeLog.new()
 with Devices = ScriptedDevices {}
 
 const changes: [(Str, Str)] = [
@@ -25,6 +24,7 @@ const changes: [(Str, Str)] = [
 // The program's cleanup begins after `start`, and it's canceled after `limit`.
 fn close_down(start: Duration, limit: Duration) -> Ending {
   sim.set_max_delay(0ms)
+  Studio.slow_down(50ms)
   HouseClock.set(at("10:00:00:00"))
   interrupt(:cancel, limit, () => salvo.with_schedule(:fps_25, (edit schedule) => {
     takes = takes_for(changes)
@@ -36,8 +36,8 @@ fn close_down(start: Duration, limit: Duration) -> Ending {
 }
 
 test "only the undo that hangs fails, whether the cancel comes before the cleanup or during it" {
-  Studio.scripts["keyer=on"] = [:waits(50ms), :refuses]
-  Studio.scripts["audio=off"] = [:waits(1h)]
+  Studio.script("keyer=on", [:waits(50ms), :refuses("locked")])
+  Studio.script("audio=off", [:waits(1h)])
   expect close_down(start: each(1h, 0s), limit: 1s)
     is :needs_operator(TakeFailure { name: "keyer to on", fault: :refused(_) }, [
       TakeFailure { name: "audio to on", .. },
@@ -46,14 +46,14 @@ test "only the undo that hangs fails, whether the cancel comes before the cleanu
 }
 
 test "a device that hangs as its change is set back leaves time for the undos" {
-  Studio.scripts["audio=on"] = [:acts, :gives_up]
-  Studio.scripts["audio=off"] = [:waits(1h)]
+  Studio.script("audio=on", [:acts, :gives_up])
+  Studio.script("audio=off", [:waits(1h)])
   expect close_down(start: each(1h, 0s), limit: 1s)
     is :needs_operator(TakeFailure { name: "audio to on", fault: :unconfirmed(_) }, [])
   expect Studio.landed == ["program=slate", "logo=on", "audio=on", "logo=off", "program=studio"]
 }
 
 test "a slow take isn't limited to a share" {
-  Studio.scripts["audio=on"] = [:waits(4s), :acts]
+  Studio.script("audio=on", [:waits(4s), :acts])
   expect close_down(start: each(1h, 0s), limit: 1s) == :committed
 }

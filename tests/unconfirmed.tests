@@ -34,7 +34,7 @@ const three_changes: [(Str, Str)] = [("logo", "on"), ("program", "remote"), ("ke
 
 test "a change is set back if its provider panics just after the control has switched" {
   sim.allow_panics(1)
-  Studio.scripts["program=remote"] = [:acts, :panics]
+  Studio.script("program=remote", [:acts, :panics])
   expect is_only_program_in_doubt(play(() => takes_for(three_changes)))
   expect Studio.landed == ["logo=on", "program=remote", "program=studio", "logo=off"]
   expect Studio.sent == Studio.landed
@@ -42,7 +42,7 @@ test "a change is set back if its provider panics just after the control has swi
 
 test "a control is sent nothing if its first read panics" {
   sim.allow_panics(1)
-  Studio.scripts["program?"] = [:panics]
+  Studio.script("program?", [:panics])
   expect is_only_program_in_doubt(play(() => takes_for(three_changes)))
   expect Studio.sent == ["logo=on", "logo=off"]
 }
@@ -59,16 +59,16 @@ test "a change that's confirmed isn't set back, if no wait of its provider's was
 fn each_wait() -> Step { each(:waits(20ms), :settles(20ms), :shields(20ms)) }
 
 fn each_step() -> Step {
-  if each(true, false) { each_wait() } else { each(:refuses, :gives_up, :panics) }
+  if each(true, false) { each_wait() } else { each(:refuses("locked"), :gives_up, :panics) }
 }
 
 // The interruption comes in each of the three waits, as each one ends, or not at all.
 test "whatever its provider does, a change is set back once exactly if it's sent and unconfirmed" {
   sim.set_max_delay(0ms)
   sim.allow_panics(2)
-  Studio.scripts["program?"] = [each_wait(), :acts]
-  Studio.scripts["program=remote"] = [each_step(), :acts, each_step()]
-  Studio.scripts["program=studio"] = each([:acts], [:acts, :panics], [:acts, :waits(1h)])
+  Studio.script("program?", [each_wait(), :acts])
+  Studio.script("program=remote", [each_step(), :acts, each_step()])
+  Studio.script("program=studio", each([:acts], [:acts, :panics], [:acts, :waits(1h)]))
   limit = each(10ms, 20ms, 30ms, 40ms, 50ms, 60ms, 1m)
   ending = interrupt(each(Interruption.all), limit, () => play(() => takes_for([
     ("logo", "on"),

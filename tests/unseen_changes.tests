@@ -9,11 +9,12 @@ import salvo/devices { Devices, change }
 import ./helpers/salvos { play, server_refused, server_take }
 import ./helpers/studio { Rack, ScriptedDevices, Studio }
 
-with salvo, Studio = Rack { usual_read: [:waits(50ms), :acts], usual_set: [:waits(50ms), :acts] }
+with salvo, Studio = Rack {}
 with Devices = ScriptedDevices {}
 
 test "an operator's cut between a change's read and its send is lost in a rollback" {
   sim.set_max_delay(0ms)
+  Studio.slow_down(50ms)
   (ending, _) = tasks.all(
     () => play(() => [change("program", "remote"), server_take()]),
     () => {
@@ -28,6 +29,7 @@ test "an operator's cut between a change's read and its send is lost in a rollba
 
 test "two schedules that share a control can both roll back, and leave a take on air" {
   sim.set_max_delay(0ms)
+  Studio.slow_down(50ms)
   (first, second) = tasks.all(
     () => play(() => [change("program", "remote"), server_take()]),
     () => play(() => [change("program", "ads"), server_take()], due: "10:00:01:03"),
