@@ -1,13 +1,8 @@
 import system { FakeLog }
+import ./tests/helpers/journal { Journal, Notebook, scripted }
 import ./tests/helpers/times { at, drop_frame }
 
-shared port Air = AsRun { put }
-
-type AsRun { cues: List<Text> = [] }
-
-fn AsRun.put(edit self, cue: Str) { @cues.push(cue) }
-
-with salvo, Air = AsRun {}, Log = FakeLog.new()
+with salvo, Journal = Notebook {}, Log = FakeLog.new()
 
 test "the fake clock only has a signal while it's set" {
   expect HouseClock.now() == :no_signal
@@ -28,20 +23,8 @@ test "the fake clock runs at its rate's real speed, and on through midnight" {
   expect HouseClock.now() == :reading(at(an_hour_later, 1, rate))
 }
 
-fn cue(name: Str, lasts: Duration = 0s) -> Take {
-  Take {
-    name,
-    run: () => {
-      Air.put(name)
-      if lasts > 0s { _ = tasks.sleep(lasts) }
-      ""
-    },
-    undo: _ => Air.put("undo {name}"),
-  }
-}
-
 fn simple(name: Str, at: HouseTime, window: Size = 5) -> Salvo {
-  Salvo { name, at, window, takes: [cue(name)] }
+  Salvo { name, at, window, takes: [scripted(name)] }
 }
 
 fn outcomes_at(edit schedule: Schedule, now: HouseTime) -> List<Outcome> {
@@ -67,7 +50,7 @@ test "a salvo fires on its frame, and neither before it nor again" {
     expect outcomes_at(edit schedule, drop_frame("10:01:00;02")).is_empty()
   })
 
-  expect Air.cues == ["news"] and Log.lines.is_empty()
+  expect Journal.lines == ["run news"] and Log.lines.is_empty()
 }
 
 test "the window counts real frames, and includes its last" {
@@ -77,7 +60,7 @@ test "the window counts real frames, and includes its last" {
     expect outcomes_at(edit schedule, drop_frame("10:01:00;03")) == [:skipped, :fired(:committed)]
   })
 
-  expect Air.cues == ["just in time"]
+  expect Journal.lines == ["run just in time"]
   expect Log.lines
     == [`skipped salvo "too late": it was due at "10:00:59;28 on day 0", and is 3 frames late`]
 }
@@ -103,7 +86,7 @@ test "salvos fire by time, and those that tie in the order that they were added"
     expect outcomes_at(edit schedule, drop_frame("10:00:00;01")).size == 3
   })
 
-  expect Air.cues == ["z", "b", "a"]
+  expect Journal.lines == ["run z", "run b", "run a"]
 }
 
 test "tomorrow's salvo waits for midnight, and a window reaches across it" {
@@ -114,18 +97,24 @@ test "tomorrow's salvo waits for midnight, and a window reaches across it" {
     expect outcomes_at(edit schedule, drop_frame("00:00:00;01", 1)).size == 2
   })
 
-  expect Air.cues == ["tonight", "tomorrow"]
+  expect Journal.lines == ["run tonight", "run tomorrow"]
 }
 
 test "a take that stalls makes the next salvo late" {
   with_schedule(:fps_29_97_drop, (edit schedule) => {
     at = drop_frame("10:00:00;00")
-    _ = schedule.add(Salvo { name: "slow", at, window: 5, takes: [cue("a", 1s), cue("b")] })
+    _ = schedule.add(Salvo {
+      name: "slow",
+      at,
+      window: 5,
+      takes: [scripted("a", :dawdles), scripted("b")],
+    })
+
     _ = schedule.add(simple("next", at))
     expect outcomes_at(edit schedule, at) == [:fired(:committed), :skipped]
   })
 
-  expect Air.cues == ["a", "b"]
+  expect Journal.lines == ["run a", "run b"]
 }
 
 test "a salvo at another rate is refused" {
@@ -151,14 +140,6 @@ test "without a good reading of the clock, salvos go on waiting" {
   })
 }
 
-fn refusal() -> Take {
-  Take {
-    name: "locked",
-    run: () => fail Fault.refused("it's locked"),
-    undo: _ => Air.put("undo locked"),
-  }
-}
-
 fn with_slate(take takes: List<Take>, take slate: List<Take>) -> Salvo {
   Salvo {
     name: "remote",
@@ -172,37 +153,44 @@ fn with_slate(take takes: List<Take>, take slate: List<Take>) -> Salvo {
 test "past its window, only a salvo's fallback fires" {
   now = each(drop_frame("10:00:00;06"), drop_frame("09:00:00;00", 400))
   with_schedule(:fps_29_97_drop, (edit schedule) => {
-    _ = schedule.add(with_slate([cue("remote")], [cue("slate")]))
+    _ = schedule.add(with_slate([scripted("remote")], [scripted("slate")]))
     expect outcomes_at(edit schedule, now) == [:fell_back("slate", :committed)]
     expect outcomes_at(edit schedule, drop_frame("10:00:00;00")).is_empty()
   })
 
-  expect Air.cues == ["slate"] and Log.lines.is_empty()
+  expect Journal.lines == ["run slate"] and Log.lines.is_empty()
 }
 
 test "a salvo that's rolled back isn't tried again, and its fallback doesn't fire" {
   with_schedule(:fps_29_97_drop, (edit schedule) => {
-    _ = schedule.add(with_slate([cue("remote"), refusal()], [cue("slate")]))
+    _ = schedule.add(
+      with_slate([scripted("remote"), scripted("locked", :refuses)], [scripted("slate")])
+    )
     expect outcomes_at(edit schedule, drop_frame("10:00:00;05")) is [:fired(:rolled_back(_))]
     expect outcomes_at(edit schedule, drop_frame("10:00:00;06")).is_empty()
   })
 
-  expect Air.cues == ["remote", "undo remote"]
+  expect Journal.lines == ["run remote", "run locked", "restore old remote"]
 }
 
 test "a fallback is rolled back like any other salvo" {
   with_schedule(:fps_29_97_drop, (edit schedule) => {
-    _ = schedule.add(with_slate([cue("remote")], [cue("slate"), refusal(), cue("music")]))
+    _ = schedule.add(
+      with_slate(
+        [scripted("remote")],
+        [scripted("slate"), scripted("locked", :refuses), scripted("music")],
+      )
+    )
     expect outcomes_at(edit schedule, drop_frame("10:00:01;00"))
       is [:fell_back("slate", :rolled_back(_))]
   })
 
-  expect Air.cues == ["slate", "undo slate"]
+  expect Journal.lines == ["run slate", "run locked", "restore old slate"]
 }
 
 test "a canceled salvo never fires, and its id doesn't reach one that replaces it" {
   with_schedule(:fps_29_97_drop, (edit schedule) => {
-    withdrawn = schedule.add(with_slate([cue("remote")], [cue("slate")]))
+    withdrawn = schedule.add(with_slate([scripted("remote")], [scripted("slate")]))
     expect schedule.cancel(withdrawn)
     replacement = schedule.add(simple("studio", drop_frame("10:00:00;00")))
     expect not schedule.cancel(withdrawn)
@@ -210,7 +198,7 @@ test "a canceled salvo never fires, and its id doesn't reach one that replaces i
     expect not schedule.cancel(replacement)
   })
 
-  expect Air.cues == ["studio"]
+  expect Journal.lines == ["run studio"]
 }
 
 test "salvos that are dropped because the clock ended the loop are logged" {
