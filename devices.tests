@@ -16,46 +16,6 @@ test "a rollback restores what each take replaced, even on a control that was se
   expect Devices.changes == ["program=black", "program=remote", "program=black", "program=studio"]
 }
 
-test "changes that a program has adapted are still left alone once their control is found changed" {
-  Devices.add("program", "studio")
-  ending = runs.keeping(() => {
-    ads = change("program", "ads")
-    firing.fire([
-      Take { ..change("program", "black"), name: "fade" },
-      Take {
-        ..ads,
-        undo: replaced => {
-          _ = Devices.set("program", "black")  // An operator gets there first.
-          ads.undo(replaced)
-        },
-      },
-      change("missing", "on"),
-    ])
-  })
-
-  expect Devices.changes == ["program=black", "program=ads", "program=black"]
-  expect ending is :needs_operator(_, [_, TakeFailure { name: "fade", .. }])
-}
-
-test "a program's own take is only spared by a rollback if it names its control" {
-  Devices.add("program", "studio")
-  control: Text? = each(some("program"), none)
-  _ = runs.keeping(() => firing.fire([
-    Take { name: "own", run: () => "", undo: _ => _ = Devices.set("program", "undone"), control },
-    change("program", "ads"),
-    Take {
-      name: "refused",
-      run: () => {
-        _ = Devices.set("program", "slate")  // An operator steps in.
-        fail Fault.refused("locked")
-      },
-      undo: _ => {},
-    },
-  ]))
-
-  expect Devices.states.get("program") == if control is none { "undone" } else { "slate" }
-}
-
 test "a control that can't be read isn't set" {
   expect fire([("missing", "on")]) is :rolled_back(_)
   expect Devices.set never called

@@ -4,16 +4,17 @@ import salvo {
   ClockError, Fault, FireError, HouseClock, HouseTime, Report, Salvo, SalvoId, Schedule, Take,
   TakeFailure, WrongRate,
 }
-import sim
+import sim { Sim }
 import system { FakeLog }
 import tasks
 import salvo/devices { Devices, change }
 import ./helpers/evening { ad_break, add_evening, news }
 import ./helpers/reports { fired, listed, reports_at }
-import ./helpers/salvos { item }
+import ./helpers/salvos { item, takes_for }
+import ./helpers/studio { Rack, ScriptedDevices, Studio }
 import ./helpers/times { at }
 
-with salvo, devices, Log = FakeLog.new()
+with salvo, devices, Studio = Rack {}, Log = FakeLog.new()
 
 fn fire_at(edit schedule: Schedule, id: SalvoId, now: HouseTime) -> Report {
   HouseClock.set(now)
@@ -51,7 +52,7 @@ fn offer_bad_ids(foreign: SalvoId) {
   })
 }
 
-test "an id that was fired, canceled or given out by another schedule is refused" {
+test "firing by hand refuses an id that was fired, canceled or given out by another schedule" {
   Devices.add("program", "studio")
   salvo.with_schedule(:fps_25, (edit other) => {
     foreign = other.add(ad_break())
@@ -60,7 +61,7 @@ test "an id that was fired, canceled or given out by another schedule is refused
   })
 }
 
-test "the rest of its block stays where it was, and moves without it" {
+test "when a salvo is fired by hand, the rest of its block stays put, and later moves without it" {
   Devices.add("program", "studio")
   salvo.with_schedule(:fps_25, (edit schedule) => {
     id = schedule.add(ad_break("post"))
@@ -76,7 +77,7 @@ test "the rest of its block stays where it was, and moves without it" {
   })
 }
 
-test "another salvo that's already due goes on waiting" {
+test "a salvo that's already due goes on waiting when another is fired by hand" {
   Devices.add("program", "studio")
   salvo.with_schedule(:fps_25, (edit schedule) => {
     due = schedule.add(ad_break())
@@ -87,7 +88,7 @@ test "another salvo that's already due goes on waiting" {
   })
 }
 
-test "without a good reading of the clock, it's refused and the salvo goes on waiting" {
+test "without a good reading of the clock, firing by hand is refused and the salvo goes on waiting" {
   Devices.add("program", "studio")
   salvo.with_schedule(:fps_25, (edit schedule) => {
     id = schedule.add(ad_break())
@@ -103,7 +104,7 @@ test "without a good reading of the clock, it's refused and the salvo goes on wa
   })
 }
 
-test "one whose take fails is rolled back, and neither it nor its fallback fires later" {
+test "a salvo that fails by hand is rolled back, and neither it nor its fallback fires later" {
   Devices.add("program", "studio")
   Devices.add("logo", "off", :refuses("locked"))
   salvo.with_schedule(:fps_25, (edit schedule) => {
@@ -123,7 +124,7 @@ test "one whose take fails is rolled back, and neither it nor its fallback fires
   expect Devices.changes == ["program=break", "program=studio"] and Log.lines == [break_line]
 }
 
-test "one that has missed its window still fires as itself, on any day" {
+test "a salvo that has missed its window still fires as itself by hand, on any day" {
   Devices.add("program", "studio")
   now = each(
     at("21:45:04:00"),
@@ -140,7 +141,7 @@ test "one that has missed its window still fires as itself, on any day" {
   expect Devices.changes == ["program=break"]
 }
 
-test "a salvo of a held block is refused until the block is released" {
+test "a salvo of a held block can't be fired by hand until the block is released" {
   Devices.add("program", "studio")
   salvo.with_schedule(:fps_25, (edit schedule) => {
     ids = add_evening(edit schedule)
@@ -159,7 +160,7 @@ test "a salvo of a held block is refused until the block is released" {
   })
 }
 
-test "a salvo is refused while the clock is at or past its hard out, and isn't skipped" {
+test "firing by hand is refused at or past the hard out, and doesn't skip the salvo" {
   Devices.add("program", "studio")
   salvo.with_schedule(:fps_25, (edit schedule) => {
     ids = add_evening(edit schedule)
@@ -174,7 +175,7 @@ test "a salvo is refused while the clock is at or past its hard out, and isn't s
   })
 }
 
-test "one that a deadline cuts short is undone, then logged, and is no longer waiting" {
+test "a salvo that's fired by hand and cut short is undone, then logged, and no longer waits" {
   Devices.add("program", "studio")
   Devices.add("logo", "off", :slow(2s))
   salvo.with_schedule(:fps_25, (edit schedule) => {
@@ -198,7 +199,7 @@ test "one that a deadline cuts short is undone, then logged, and is no longer wa
   expect Devices.states.get("program") == "studio"
 }
 
-test "one whose undo uses all of the time after a deadline is still logged once" {
+test "a salvo that's fired by hand is logged once, even if its undo uses all of the time" {
   salvo.with_schedule(:fps_25, (edit schedule) => {
     hangs = Take { name: "hangs", run: () => "", undo: _ => _ = tasks.sleep(1h) }
     refused = Take { name: "refused", run: () => fail Fault.refused("locked"), undo: _ => {} }
@@ -218,12 +219,61 @@ fn fire_beside_a_bug() {
   )
 }
 
-test "one that's stopped midway by a panic beside it is still logged" {
+test "a salvo that's fired by hand is logged, even if a panic beside it stops it midway" {
   sim.allow_panics(1)
   Devices.add("program", "studio", :slow(2s))
   HouseClock.set(at("21:44:20:00"))
   expect tasks.isolated(fire_beside_a_bug) fails tasks.StopReport { .. }
   expect Log.lines == [break_line]
+}
+
+// Each line takes three seconds to write.
+shared type StalledLog { lines: List<Text> = [] }
+
+StalledLog is Log {
+  forward is_enabled, record
+
+  fn line(edit self, line: LogLine) {
+    Sim.delay(3000)
+    @lines.push("{line}")
+  }
+}
+
+const credits_line =
+  `salvo credits was fired by hand at "21:59:59:00 on day 0": it was due at "21:59:59:20 on day 0"`
+
+// Fires a salvo while the log is stalled. Every change has to land at once, and the line has to be
+// written by the time the call returns.
+fn fire_credits(changes: [(Str, Str)]) -> Report {
+  sim.set_max_delay(0ms)
+  start = Clock.monotonic()
+  HouseClock.set(at("21:59:59:00"))
+  with Devices = ScriptedDevices {}, Log = StalledLog {} {
+    report = salvo.with_schedule(:fps_25, (edit schedule) => {
+      credits = item("credits", at("21:59:59:20"), "post")
+      id = schedule.add(Salvo { ..credits, takes: takes_for(changes) })
+      schedule.set_hard_out("post", at("22:00:00:00"))
+      by_hand = schedule.fire_now(id)
+      expect Log.lines == [credits_line]
+      by_hand
+    })
+
+    expect Studio.landed_at.all(time => time == start) and Log.lines == [credits_line]
+    report
+  }
+}
+
+test "a stalled log doesn't hold up the takes of a salvo that's fired by hand" {
+  report = fire_credits([("program", "credits")])
+  expect report.frames_late == 0 and report.outcome == :fired(:committed)
+  expect Studio.landed == ["program=credits"]
+}
+
+test "a stalled log doesn't hold up the undos of a salvo that's fired by hand" {
+  Studio.script("logo=on", [:refuses("locked")])
+  report = fire_credits([("program", "credits"), ("logo", "on")])
+  expect report.outcome is :fired(:rolled_back(_))
+  expect Studio.landed == ["program=credits", "program=studio"]
 }
 
 fn reason(error: FireError) -> Text { "{error}" }

@@ -1,13 +1,15 @@
 // Rolls salvos back while an operator or another schedule uses the same controls. It uses only
 // what the package's users see.
 
-import salvo { Ending, TakeFailure }
+import salvo { Ending, Fault, Take, TakeFailure }
+import sim
 import system { FakeLog }
 import tasks
 import salvo/devices { Devices, change }
 import ./helpers/salvos { play, server_refused, server_take, takes_for }
+import ./helpers/studio { Rack, ScriptedDevices, Studio }
 
-with salvo, devices, Log = FakeLog.new()
+with salvo, devices, Studio = Rack {}, Log = FakeLog.new()
 
 fn set_up() {
   Devices.add("program", "studio")
@@ -98,6 +100,46 @@ test "an undo that its device refuses or doesn't answer doesn't stop the control
   expect ending is :needs_operator(_, [TakeFailure { name: "program to ads", .. }])
 }
 
+test "changes that a program has adapted are still left alone once their control is found changed" {
+  set_up()
+  ending = play(() => {
+    ads = change("program", "ads")
+    [
+      Take { ..change("program", "black"), name: "fade" },
+      Take {
+        ..ads,
+        undo: replaced => {
+          _ = Devices.set("program", "black")  // An operator gets there first.
+          ads.undo(replaced)
+        },
+      },
+      change("missing", "on"),
+    ]
+  })
+
+  expect Devices.changes == ["program=black", "program=ads", "program=black"]
+  expect ending is :needs_operator(_, [_, TakeFailure { name: "fade", .. }])
+}
+
+test "a program's own take is only spared by a rollback if it names its control" {
+  set_up()
+  control: Text? = each(some("program"), none)
+  _ = play(() => [
+    Take { name: "own", run: () => "", undo: _ => _ = Devices.set("program", "undone"), control },
+    change("program", "ads"),
+    Take {
+      name: "refused",
+      run: () => {
+        _ = Devices.set("program", "slate")  // An operator steps in.
+        fail Fault.refused("locked")
+      },
+      undo: _ => {},
+    },
+  ])
+
+  expect Devices.states.get("program") == if control is none { "undone" } else { "slate" }
+}
+
 type Control = program | logo
 type State = studio | remote | slate
 type Changes = List<(Control, State)> where it.size <= 5
@@ -132,4 +174,36 @@ test "whatever anyone else changes, a rollback undoes a control until it finds i
   } else {
     expect ending == :needs_operator(server_refused, failed_undos)
   }
+}
+
+// The tests that follow show a limit that README.md gives. A change that someone else makes between
+// a take's read and its send can't be seen, so the undo restores the state that was read.
+
+test "an operator's cut between a change's read and its send is lost in a rollback"
+    with Devices = ScriptedDevices {} {
+  sim.set_max_delay(0ms)
+  Studio.slow_down(50ms)
+  (ending, _) = tasks.all(
+    () => play(() => [change("program", "remote"), server_take()]),
+    () => {
+      _ = tasks.sleep(75ms)
+      Studio.switch("program", "slate")
+    },
+  )
+
+  expect Studio.landed == ["program=slate", "program=remote", "program=studio"]
+  expect ending == :rolled_back(server_refused)
+}
+
+test "two schedules that share a control can both roll back, and leave a take on air"
+    with Devices = ScriptedDevices {} {
+  sim.set_max_delay(0ms)
+  Studio.slow_down(50ms)
+  (first, second) = tasks.all(
+    () => play(() => [change("program", "remote"), server_take()]),
+    () => play(() => [change("program", "ads"), server_take()], due: "10:00:01:03"),
+  )
+
+  expect Studio.landed == ["program=remote", "program=studio", "program=ads", "program=remote"]
+  expect first == :rolled_back(server_refused) and second == first
 }
