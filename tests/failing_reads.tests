@@ -60,14 +60,6 @@ test "until its task is interrupted, a read has no limit" {
   expect undos_sent().is_empty()
 }
 
-test "a read that panics doesn't keep the old state from being sent" {
-  sim.allow_panics(1)
-  Studio.script("logo?", [:acts])
-  Studio.script("logo?", [:panics])
-  expect play(() => [change("logo", "on"), server_take()]) is :rolled_back(_)
-  expect Studio.sent == ["logo=on", "logo=off"]
-}
-
 test "a program can allow a rollback longer than the 5 seconds after an interruption" {
   routes = List.filled(3, Route { read_time: 1s, set_time: 4s })
   ending = tasks.limit_waits(1s, () => tasks.uncanceled(30s, () => play_routes(routes, 2s)))

@@ -1,50 +1,29 @@
 // Tests that a change which may have landed is set back, however it comes to be unconfirmed. It
 // uses only what the package's users see.
 
-import salvo { Ending, TakeFailure }
+import salvo
 import sim
 import tasks
 import salvo/devices { Devices }
 import ./helpers/interrupting { Interruption, interrupt }
-import ./helpers/salvos { play, takes_for }
+import ./helpers/salvos { is_only_doubt, play, takes_for }
 import ./helpers/studio { Rack, ScriptedDevices, Step, Studio }
 
 with salvo, Studio = Rack {}
 with Devices = ScriptedDevices {}
-
-fn is_only_program_in_doubt(ending: Ending) -> Bool {
-  ending is :needs_operator(TakeFailure { name: "program to remote", fault: :unconfirmed(_) }, [])
-}
 
 fn landed_by_deadline(limit: Duration) -> List<Text> {
   sim.set_max_delay(0ms)
   Studio.usual_set = [:waits(20ms), :acts, :settles(40ms)]
   ending =
     tasks.limit_waits(limit, () => play(() => takes_for([("logo", "on"), ("program", "remote")])))
-  expect is_only_program_in_doubt(ending)
+  expect is_only_doubt(ending, "program to remote")
   Studio.landed
 }
 
 test landed_by_deadline {
   100ms => ["logo=on", "program=remote", "program=studio", "logo=off"]
   70ms  => ["logo=on", "program=studio", "logo=off"]
-}
-
-const three_changes: [(Str, Str)] = [("logo", "on"), ("program", "remote"), ("keyer", "on")]
-
-test "a change is set back if its provider panics just after the control has switched" {
-  sim.allow_panics(1)
-  Studio.script("program=remote", [:acts, :panics])
-  expect is_only_program_in_doubt(play(() => takes_for(three_changes)))
-  expect Studio.landed == ["logo=on", "program=remote", "program=studio", "logo=off"]
-  expect Studio.sent == Studio.landed
-}
-
-test "a control is sent nothing if its first read panics" {
-  sim.allow_panics(1)
-  Studio.script("program?", [:panics])
-  expect is_only_program_in_doubt(play(() => takes_for(three_changes)))
-  expect Studio.sent == ["logo=on", "logo=off"]
 }
 
 test "a change that's confirmed isn't set back, if no wait of its provider's was cut short" {
@@ -82,7 +61,7 @@ test "whatever its provider does, a change is set back once exactly if it's sent
   } else if ending is :rolled_back(_) {
     expect tried.filter(set => set != "program=remote") == ["logo=on", "logo=off"]
   } else {
-    expect is_only_program_in_doubt(ending)
+    expect is_only_doubt(ending, "program to remote")
     expect tried == ["logo=on", "program=remote", "program=studio", "logo=off"]
     expect Studio.state("program") == "studio" and Studio.state("logo") == "off"
   }

@@ -57,3 +57,8 @@ pub fn play(make_takes: fn() -> List<Take>, due: Str = "10:00:00:00") -> Ending 
     panic("{failure}")
   }
 }
+
+// Whether the salvo needs an operator for this take being unconfirmed, and for nothing else.
+pub fn is_only_doubt(ending: Ending, take_name: Str) -> Bool {
+  ending is :needs_operator(TakeFailure { name, fault: :unconfirmed(_) }, []) and name == take_name
+}
