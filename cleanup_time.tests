@@ -45,7 +45,7 @@ test "cleanups that hang each use half of the time that's left, and the last one
   expect interrupted_at(1s, [1h, 1h, 1h]) == [3500ms, 4750ms, 6s]
 }
 
-test "so do those that begin after the interruption" {
+test "cleanups that hang share the time in halves, even if they begin after the interruption" {
   expect interrupted_at(0s, [1h, 1h, 1h]) == [2500ms, 3750ms, 5s]
 }
 

@@ -1,7 +1,9 @@
+// What a change sends, and when it's set back. tests/interruptions.tests has cancels and deadlines,
+// and tests/shared_controls.tests has controls that someone else changes.
+
 import runs
 import sim
 import ./firing { TakeFailure }
-import ./tests/helpers/interrupting { Interruption, interrupt }
 import ./tests/helpers/salvos { is_only_doubt, play, server_take, takes_for }
 import ./tests/helpers/studio { Rack, ScriptedDevices, Studio }
 
@@ -26,24 +28,6 @@ test "a change that isn't answered is set back, and still needs an operator" {
   Devices.add("logo", "off", :silent)
   expect play(() => [change("program", "remote"), change("logo", "on")]) is :needs_operator(_, [])
   expect Devices.changes == ["program=remote", "logo=on", "logo=off", "program=studio"]
-}
-
-test "a change is set back even if a cancel or a deadline is why it wasn't answered" {
-  Devices.add("program", "studio")
-  Devices.add("server", "stopped", :slow(2s))
-  changes: [(Str, Str)] = [("program", "remote"), ("server", "playing")]
-  ending = interrupt(each(Interruption.all), 1s, () => play(() => takes_for(changes)))
-  expect ending is :needs_operator(TakeFailure { name: "server to playing", .. }, [])
-  expect Devices.changes == ["program=remote", "server=playing", "server=stopped", "program=studio"]
-}
-
-test "a device that hangs doesn't keep an interrupted salvo's other takes on air" {
-  Devices.add("program", "studio")
-  Devices.add("server", "stopped", :slow(1h))
-  changes: [(Str, Str)] = [("program", "remote"), ("server", "playing")]
-  ending = interrupt(each(Interruption.all), 1s, () => play(() => takes_for(changes)))
-  expect ending is :needs_operator(TakeFailure { name: "server to playing", .. }, [])
-  expect Devices.states.get("program") == "studio"
 }
 
 const three_changes: [(Str, Str)] = [("logo", "on"), ("program", "remote"), ("keyer", "on")]
