@@ -140,6 +140,14 @@ test "without a good reading of the clock, salvos go on waiting" {
   })
 }
 
+test "a bad reading of the clock says what was wrong with it" {
+  expect "{ClockError.no_signal}" == "the house clock has no signal"
+  expect "{ClockError.interrupted}"
+    == "the house clock wasn't read, because of a cancel or a timeout"
+  wrong_rate = WrongRate { expected: :fps_25, found: :fps_30 }
+  expect "{wrong_rate}" == "the schedule runs at fps_25, but was given a time at fps_30"
+}
+
 fn with_slate(take takes: List<Take>, take slate: List<Take>) -> Salvo {
   Salvo {
     name: "remote",

@@ -168,3 +168,10 @@ test "a block whose name is empty isn't the salvos that have no block" {
     expect schedule.next_time() == at("22:00:00:00")
   })
 }
+
+test "a refused call on a block says why" {
+  expect "{BlockError.no_salvos("post")}" == "block post has no salvos waiting"
+  expect "{BlockError.not_held("post")}" == "block post isn't held"
+  expect "{BlockError.out_of_range("post")}"
+    == "block post would leave the days that can be numbered"
+}

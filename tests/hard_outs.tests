@@ -1,14 +1,16 @@
 // Runs blocks into their hard outs. It uses only what the package's users see.
 
-import salvo { BlockError, HouseClock, Report, SalvoId, WrongRate }
+import salvo { BlockError, HouseClock, Report, Salvo, SalvoId, WrongRate }
+import sim
 import system { FakeLog }
 import salvo/devices { Devices }
-import ./helpers/evening { add_evening }
+import ./helpers/evening { add_evening, news }
 import ./helpers/reports { fired, listed, reports_at }
 import ./helpers/salvos { item }
+import ./helpers/studio { Rack, ScriptedDevices, Studio }
 import ./helpers/times { at }
 
-with salvo, devices, Log = FakeLog.new()
+with salvo, devices, Studio = Rack {}, Log = FakeLog.new()
 
 fn cut(id: SalvoId, name: Str, frames_late: Int) -> Report {
   Report { id, name, frames_late, outcome: :skipped, hit_hard_out: true }
@@ -118,5 +120,36 @@ test "when the clock jumps back before a hard out, the salvos that are left can 
     expect schedule.fire_next() == cut(ids.ad_break, "break", 0)
     schedule.move("post", -5000)
     expect reports_at(edit schedule, at("21:44:40:00")) == [fired(ids.wrap, "wrap")]
+  })
+}
+
+test "a slow read puts a change on air past its hard out, and it's reported as on time"
+    with Devices = ScriptedDevices {} {
+  sim.set_max_delay(0ms)
+  Studio.usual_read = [:waits(1s), :acts]
+  salvo.with_schedule(:fps_25, (edit schedule) => {
+    credits = schedule.add(Salvo { ..item("credits", at("21:59:59:20"), "post"), window: 2 })
+    id = schedule.add(news())
+    schedule.set_hard_out("post", at("22:00:00:00"))
+    HouseClock.set(at("21:59:59:20"))
+    expect schedule.fire_next() == fired(credits, "credits")
+    expect HouseClock.now() == :reading(at("22:00:00:20"))
+    expect schedule.fire_next() == Report { id, name: "news", frames_late: 20, outcome: :skipped }
+  })
+
+  expect Studio.landed == ["program=credits"]
+}
+
+test "a call that has two reasons to be refused gives the one that's checked first" {
+  salvo.with_schedule(:fps_25, (edit schedule) => {
+    credits = schedule.add(item("credits", at("21:57:00:00"), "post"))
+    schedule.set_hard_out("post", at("22:00:00:00"))
+    expect schedule.release("post", 0) fails BlockError.not_held("post")  // There's no signal.
+
+    other_rate = at("22:30:00:00", rate: :fps_30)
+    expect schedule.set_hard_out("psot", other_rate) fails BlockError.no_salvos("psot")
+    HouseClock.set(other_rate)
+    expect schedule.fire_now(credits) fails WrongRate { expected: :fps_25, found: :fps_30 }
+    expect schedule.has(credits)
   })
 }

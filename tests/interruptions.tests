@@ -9,7 +9,7 @@ import tasks
 import salvo/devices { Devices, FakeDevices, change }
 import ./helpers/interrupting { Interruption, interrupt }
 import ./helpers/journal { Behavior, Journal, Notebook, scripted }
-import ./helpers/salvos { is_only_doubt, play, server_take, takes_for }
+import ./helpers/salvos { is_only_doubt, play, server_refused, server_take, takes_for }
 import ./helpers/studio { Rack, ScriptedDevices, Step, Studio }
 import ./helpers/times { at }
 
@@ -181,6 +181,17 @@ test "an undo that doesn't wait still counts as done when no time is left" {
   expect ending is :rolled_back(TakeFailure { name: "c", .. })
 }
 
+test "a hundred routes at 20 ms a call are all undone after a deadline" {
+  sim.set_max_delay(0ms)
+  Studio.slow_down(20ms)
+  ending = interrupt(:deadline, 20s, () => play(() => {
+    List.filled_by(100, index => change("{index}", "on")) + [server_take(1h)]
+  }))
+
+  expect Studio.landed[100..] == List.filled_by(100, index => "{99 - index}=off")
+  expect ending == :rolled_back(server_refused)
+}
+
 // The takes that a salvo has on one device, whose undos all behave alike.
 data Device { undo: Undo, takes: GroupSize }
 
@@ -271,6 +282,17 @@ test "until its task is interrupted, the read before an undo has no limit" {
   expect undos_sent().is_empty()
 }
 
+test "a time limit that a program puts on a change's undo leaves time to send the old state" {
+  Studio.script("logo?", [:acts])
+  Studio.script("logo?", [:waits(1h)])
+  ending = play(() => {
+    logo = change("logo", "on")
+    [Take { ..logo, undo: was => tasks.limit_waits(2s, () => logo.undo(was)) }, server_take()]
+  })
+
+  expect ending is :rolled_back(_) and Studio.landed == ["logo=on", "logo=off"]
+}
+
 test "a program can allow a rollback longer than the 5 seconds after an interruption" {
   routes = List.filled(3, Route { read_time: 1s, set_time: 4s })
   ending = tasks.limit_waits(1s, () => tasks.uncanceled(30s, () => play_routes(routes, 2s)))
@@ -348,6 +370,16 @@ test "in a cleanup, a device that hangs as its change is set back leaves time fo
   expect close_down(start: each(1h, 0s), limit: 1s)
     is :needs_operator(TakeFailure { name: "audio to on", fault: :unconfirmed(_) }, [])
   expect Studio.landed == ["program=slate", "logo=on", "audio=on", "logo=off", "program=studio"]
+}
+
+test "in a cleanup, a take that hangs uses all of the time, and leaves the earlier ones on air" {
+  Studio.script("audio=on", [:waits(1h)])
+  start = Clock.monotonic()
+  ending = close_down(start: 1h, limit: 1s)
+  expect Clock.monotonic() - start == 1s + 5s
+  expect Studio.landed == ["program=slate", "logo=on"]
+  expect ending is :needs_operator(TakeFailure { name: "audio to on", fault: :unconfirmed(_) }, _)
+  expect failed_undos(ending) == ["logo to on", "program to slate"]
 }
 
 test "in a cleanup, a slow take isn't limited to a share" {

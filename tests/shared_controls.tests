@@ -6,7 +6,7 @@ import sim
 import system { FakeLog }
 import tasks
 import salvo/devices { Devices, change }
-import ./helpers/salvos { play, server_refused, server_take, takes_for }
+import ./helpers/salvos { is_only_doubt, play, server_refused, server_take, takes_for }
 import ./helpers/studio { Rack, ScriptedDevices, Studio }
 
 with salvo, devices, Studio = Rack {}, Log = FakeLog.new()
@@ -176,8 +176,7 @@ test "whatever anyone else changes, a rollback undoes a control until it finds i
   }
 }
 
-// The tests that follow show a limit that README.md gives. A change that someone else makes between
-// a take's read and its send can't be seen, so the undo restores the state that was read.
+// ---- The limits that README.md gives
 
 test "an operator's cut between a change's read and its send is lost in a rollback"
     with Devices = ScriptedDevices {} {
@@ -206,4 +205,45 @@ test "two schedules that share a control can both roll back, and leave a take on
 
   expect Studio.landed == ["program=remote", "program=studio", "program=ads", "program=remote"]
   expect first == :rolled_back(server_refused) and second == first
+}
+
+test "setting back an unconfirmed change overwrites an operator's cut"
+    with Devices = ScriptedDevices {} {
+  Studio.script("program=remote", [:acts, :waits(1s), :gives_up])
+  (ending, _) = tasks.all(
+    () => play(() => [change("logo", "on"), change("program", "remote")]),
+    () => {
+      _ = tasks.sleep(500ms)
+      Studio.switch("program", "slate")
+    },
+  )
+
+  expect Studio.landed
+    == ["logo=on", "program=remote", "program=slate", "program=studio", "logo=off"]
+  expect is_only_doubt(ending, "program to remote")
+}
+
+const keyer_locked = TakeFailure { name: "keyer to on", fault: :refused("locked") }
+
+test "a control that's read back in capitals looks changed, and is left on air"
+    with Devices = ScriptedDevices {} {
+  Studio.script("program?", [:shows("STUDIO")])
+  Studio.script("program?", [:shows("REMOTE")])
+  Studio.script("keyer=on", [:refuses("locked")])
+  ending = play(() => [change("logo", "on"), change("program", "remote"), change("keyer", "on")])
+  expect Studio.landed == ["logo=on", "program=remote", "logo=off"]
+  expect ending == :needs_operator(keyer_locked, [left_alone("program to remote", "REMOTE")])
+}
+
+test "a device that refuses an undo in the package's own words is taken to have been changed"
+    with Devices = ScriptedDevices {} {
+  Studio.script("program=black", [:acts])
+  Studio.script("program=black", [:refuses("it has since been changed to slate")])
+  Studio.script("keyer=on", [:refuses("locked")])
+  ending = play(() => takes_for(changed_twice) + [change("keyer", "on")])
+  expect Studio.landed == ["logo=on", "program=black", "program=ads", "logo=off"]
+  expect ending == :needs_operator(keyer_locked, [
+    left_alone("program to ads", "slate"),
+    left_alone("program to black", "slate"),
+  ])
 }
