@@ -81,7 +81,7 @@ fn set_back(control: Str, replaced: Str) {
   claim Devices.set.calls.size == 1 and Devices.set(control, replaced) called
 
   // All that follows is the rollback, which shares out its own time.
-  _ = cleanup_time.use_share(followers: 1, () => Devices.set(control, replaced))
+  _ = cleanup_time.use_half_of_time(() => Devices.set(control, replaced))
 }
 
 // Undoes the change of a control to `state`.
@@ -120,7 +120,7 @@ fn look_at(control: Str) -> Text? fails tasks.StopReport {
     }
   }
 
-  answer = tasks.isolated(() => cleanup_time.use_part_of_share(() => Devices.read(control)))
+  answer = tasks.isolated(() => cleanup_time.use_half_of_share(() => Devices.read(control)))
   if answer is :state(found) { found } else { none }
 }
 
