@@ -188,17 +188,17 @@ fn undo_take(takes: [Take], index: Int, replaced: Str, finding: Fault?) fails Fa
 
 fn call_undo(landed: Take, replaced: Str) fails Fault { call_handler(() => landed.undo(replaced)) }
 
+pub const cut_short_reason = "it was cut short"
+
+// A handler whose wait was cut short may return as usual when it's half done, so it isn't believed.
 fn call_handler<R: Copy + Owned>(handler: concurrent fn() -> R fails Fault) -> R fails Fault {
-  unless_stopped(() => unless_cut_short(handler))
+  unless_stopped(() => {
+    :whole(returned) = tasks.within(forever, handler) else fail :unconfirmed(cut_short_reason)
+    returned
+  })
 }
 
 // Isolates `work`, since a panic would otherwise abandon the salvo midway.
 pub fn unless_stopped<R: Copy + Owned>(work: concurrent fn() -> R fails Fault) -> R fails Fault {
   tasks.isolated(work) catch tasks.StopReport(report) { fail :unconfirmed("{report}") }
-}
-
-// Work whose wait was cut short may return as usual when it's half done, so it isn't believed.
-pub fn unless_cut_short<R: Owned>(work: fn() -> R fails Fault) -> R fails Fault {
-  :whole(returned) = tasks.within(forever, work) else fail :unconfirmed("it was cut short")
-  returned
 }
