@@ -2,19 +2,6 @@
 
 part of salvo
 
-// Why a call on a block was refused. Each case has the block's name.
-pub type BlockError = no_salvos(Text) | not_held(Text) | out_of_range(Text)
-
-BlockError is Shown {
-  fn text(self) -> Text {
-    match self {
-      :no_salvos(block) => "block {block} has no salvos waiting"
-      :not_held(block) => "block {block} isn't held"
-      :out_of_range(block) => "block {block} would leave the days that can be numbered"
-    }
-  }
-}
-
 spec fn Schedule.has_salvos(self, block: Str) -> Bool {
   any id: SalvoId { @waiting.get(id) is some(salvo) and salvo.block == block }
 }

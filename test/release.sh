@@ -129,7 +129,7 @@ STET
 
 # A call that's added to the package has to be added to `every_call` too.
 for name in $(sed -n 's/^pub fn \([A-Za-z]*\.\)\?\([a-z_]*\).*/\2/p' \
-    salvo.stet overruns.stet devices.stet timecode.stet house_time.stet); do
+    $(grep -lx 'pub module\|part of salvo' *.stet) timecode.stet house_time.stet); do
   if ! grep -q "\b$name(" <<<"$(every_call)"; then
     echo "every_call doesn't call $name"
     failures=$((failures + 1))
