@@ -4,9 +4,9 @@
 must only panic explicitly
 
 import sorted { SortedMap }
-import ./lineup { Lineup, Rules, Turn, due_from, is_due, rank }
+import ./lineup { Lineup, Restrictions, Turn, due_from, is_due, rank }
 
-pub data Block { turns: SortedMap<Turn, ()>, rules: Rules = Rules {} }
+pub data Block { turns: SortedMap<Turn, ()>, restrictions: Restrictions = Restrictions {} }
 
 // The salvos that name no block are kept as a block whose name is none.
 pub type Blocks { by_name: Map<Text?, Block>, lineup: Lineup }
@@ -19,7 +19,7 @@ pub type Blocks { by_name: Map<Text?, Block>, lineup: Lineup }
   claim every name: Text?, turn: Turn {
     if @has(name, turn) {
       any first: Turn {
-        @has(name, first) and first <= turn and @lineup.get(first) == @rules(name)
+        @has(name, first) and first <= turn and @lineup.get(first) == @restrictions(name)
       }
     }
   }
@@ -64,23 +64,26 @@ pub fn Blocks.last(self, name: Text?) -> Turn? {
   (try @by_name.get(name)).turns.last()?.key
 }
 
-pub fn Blocks.rules(self, name: Text?) -> Rules { @by_name.get(name)?.rules else Rules {} }
+pub fn Blocks.restrictions(self, name: Text?) -> Restrictions {
+  @by_name.get(name)?.restrictions else Restrictions {}
+}
 
-pub fn Blocks.set_rules(edit self, name: Text?, rules: Rules) {
+pub fn Blocks.set_restrictions(edit self, name: Text?, restrictions: Restrictions) {
   claim every other: Text? {
-    @rules(other) == if other == name { rules } else { (old self).rules(other) }
+    @restrictions(other)
+      == if other == name { restrictions } else { (old self).restrictions(other) }
   }
 
   claim every other: Text?, turn: Turn { @has(other, turn) == (old self).has(other, turn) }
 
   var block = @take_out(name)
-  block.rules = rules
+  block.restrictions = restrictions
   @put_back(name, block)
 }
 
 // A block is taken out to be changed, and then put back. One that wasn't here is empty.
 pub fn Blocks.take_out(edit self, name: Text?) -> Block {
-  claim result.turns.is_valid() and result.rules == (old self).rules(name)
+  claim result.turns.is_valid() and result.restrictions == (old self).restrictions(name)
   claim every turn: Turn { result.turns.has(turn) == (old self).has(name, turn) }
   claim not @by_name.has(name)
   claim every other: Text? { other == name or @is_same_at(old self, other) }
@@ -96,23 +99,27 @@ pub fn Blocks.put_back(edit self, take name: Text?, take block: Block) {
     not (block.turns.has(turn) and @has(other, turn))
   }
 
-  claim @rules(old name) == old block.rules
+  claim @restrictions(old name) == old block.restrictions
   claim every turn: Turn { @has(old name, turn) == (old block).turns.has(turn) }
   claim every other: Text? { other == old name or @is_same_at(old self, other) }
 
-  if block.turns.first() is some(first) { @lineup.add(first.key, block.rules) }
-  if not block.turns.is_empty() or block.rules != (Rules {}) { @by_name[name] = block }
+  if block.turns.first() is some(first) { @lineup.add(first.key, block.restrictions) }
+  if not block.turns.is_empty() or block.restrictions != (Restrictions {}) {
+    @by_name[name] = block
+  }
 }
 
 pub fn Blocks.next_frame(self) -> Int? {
   claim every name: Text?, turn: Turn {
-    if @has(name, turn) and due_from(turn, @rules(name)) is some(frame) {
+    if @has(name, turn) and due_from(turn, @restrictions(name)) is some(frame) {
       result is some(next) and next <= frame
     }
   }
 
   claim if result is not none {
-    any name: Text?, turn: Turn { @has(name, turn) and due_from(turn, @rules(name)) == result }
+    any name: Text?, turn: Turn {
+      @has(name, turn) and due_from(turn, @restrictions(name)) == result
+    }
   }
 
   @lineup.next_frame()
@@ -121,14 +128,16 @@ pub fn Blocks.next_frame(self) -> Int? {
 pub fn Blocks.next_due(edit self, now: Int) -> Turn? {
   claim identical(@by_name, old @by_name)
   claim if result is some(chosen) {
-    any name: Text? { @has(name, chosen) and is_due(chosen, @rules(name), now) }
+    any name: Text? {
+      @has(name, chosen) and is_due(chosen, @restrictions(name), now)
+    }
   }
 
   claim every name: Text?, turn: Turn {
-    if @has(name, turn) and is_due(turn, @rules(name), now) {
+    if @has(name, turn) and is_due(turn, @restrictions(name), now) {
       result is some(chosen) and every its: Text? {
         if @has(its, chosen) {
-          rank(chosen, @rules(its), now) <= rank(turn, @rules(name), now)
+          rank(chosen, @restrictions(its), now) <= rank(turn, @restrictions(name), now)
         }
       }
     }

@@ -29,7 +29,7 @@ pub fn Schedule.fire_next(edit self) -> Report? fails ClockError | WrongRate
   }
 
   // That salvo is then over, and no other is lost.
-  claim rules_stay(old self, self)
+  claim restrictions_stay(old self, self)
   claim if succeeds and result is some(report) {
     @is_over(report.id)
       and others_still_wait(old self, self, report.id)
@@ -63,7 +63,7 @@ pub fn Schedule.fire_next(edit self) -> Report? fails ClockError | WrongRate
   prove every entry in @waiting.entries() {
     its = entry.key.turn_at(entry.value.at)
     @blocks.has(entry.value.block, its)
-      and lineup.is_due(its, @blocks.rules(entry.value.block), now.frame_count())
+      and lineup.is_due(its, @blocks.restrictions(entry.value.block), now.frame_count())
         == (@is_out(entry.value, now) or @may_start(entry.value, now))
   }
 
@@ -72,12 +72,12 @@ pub fn Schedule.fire_next(edit self) -> Report? fails ClockError | WrongRate
   // The salvo leaves the schedule before any take runs, so nothing can bring it round again.
   salvo = @remove(turn.id) else panic("each turn is a waiting salvo's")
   prove (old @blocks).has(salvo.block, turn) and turn == turn.id.turn_at(salvo.at)
-  prove lineup.is_due(turn, @blocks.rules(salvo.block), now.frame_count())
+  prove lineup.is_due(turn, @blocks.restrictions(salvo.block), now.frame_count())
   prove every name: Text?, other: Turn {
-    rules = (old @blocks).rules(name)
-    if (old @blocks).has(name, other) and lineup.is_due(other, rules, now.frame_count()) {
-      lineup.rank(turn, (old @blocks).rules(salvo.block), now.frame_count())
-        <= lineup.rank(other, rules, now.frame_count())
+    restrictions = (old @blocks).restrictions(name)
+    if (old @blocks).has(name, other) and lineup.is_due(other, restrictions, now.frame_count()) {
+      lineup.rank(turn, (old @blocks).restrictions(salvo.block), now.frame_count())
+        <= lineup.rank(other, restrictions, now.frame_count())
     }
   }
 
@@ -89,7 +89,7 @@ pub fn Schedule.fire_next(edit self) -> Report? fails ClockError | WrongRate
   }
 
   proof house_time.frame_counts_follow_the_calendar(now, salvo.at)
-  if @blocks.rules(salvo.block).is_out_at(now.frame_count()) {
+  if @blocks.restrictions(salvo.block).is_out_at(now.frame_count()) {
     skip_for_hard_out(turn.id, salvo, now)
   } else {
     play(turn.id, salvo, now)
@@ -144,7 +144,7 @@ fn play(id: SalvoId, salvo: Salvo, now: HouseTime) -> Report {
   frames_late = now.frame_count() - salvo.at.frame_count()
   outcome: Outcome = if frames_late <= salvo.window {
     :fired(firing.fire(salvo.takes))
-  } else if salvo.fallback is some(fallback) and fallback.may_start(frames_late) {
+  } else if salvo.fallback is some(fallback) and fallback.is_in_window(frames_late) {
     :fell_back(fallback.name, firing.fire(fallback.takes))
   } else {
     Log.line(

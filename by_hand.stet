@@ -36,7 +36,7 @@ pub fn Schedule.fire_now(edit self, id: SalvoId) -> Report fails FireError | Clo
     play never called and Log.line never called and identical(self, old self)
   }
 
-  claim others_still_wait(old self, self, id) and rules_stay(old self, self)
+  claim others_still_wait(old self, self, id) and restrictions_stay(old self, self)
 
   // A waiting salvo is only refused for its hold, its hard out or the want of a good reading.
   claim if (old self).waiting.get(id) is some(salvo) and not (old self).is_held(salvo) {
@@ -52,11 +52,11 @@ pub fn Schedule.fire_now(edit self, id: SalvoId) -> Report fails FireError | Clo
   }
 
   salvo = @waiting.get(id) else fail FireError.not_waiting
-  rules = @blocks.rules(salvo.block)
-  if salvo.block is some(block) and rules.is_held { fail FireError.held(block) }
+  restrictions = @blocks.restrictions(salvo.block)
+  if salvo.block is some(block) and restrictions.is_held { fail FireError.held(block) }
   now = read_clock()
   @check_rate(now)
-  if salvo.block is some(block) and rules.is_out_at(now.frame_count()) {
+  if salvo.block is some(block) and restrictions.is_out_at(now.frame_count()) {
     fail FireError.past_hard_out(block)
   }
 

@@ -1,5 +1,6 @@
-// Chooses among the blocks, by the first salvo and the rules of each. However many there are, it
-// only looks at the one that it chooses, and at those whose hard outs the clock has just crossed.
+// Chooses among the blocks, by the first salvo and the restrictions of each. However many there
+// are, it only looks at the one that it chooses, and at those whose hard outs the clock has just
+// crossed.
 
 must only panic explicitly
 
@@ -8,38 +9,44 @@ import ./salvo { SalvoId }
 
 // A salvo's place in the order of firing, which is by its current time and then by when it was
 // added.
-pub data Turn { frame: Int, number: Size, id: SalvoId }
+pub data Turn { current_frame: Int, number: Size, id: SalvoId }
 
 Turn is Ordered
 
-// What covers all of a block's salvos. It lasts even while the block has none.
-pub data Rules { is_held: Bool = false, hard_out: Int? = none }
+// A block's hold and hard out, which cover all of its salvos, and last even while it has none.
+pub data Restrictions { is_held: Bool = false, hard_out: Int? = none }
 
-pub fn Rules.is_out_at(self, now: Int) -> Bool { @hard_out is some(frame) and frame <= now }
+pub fn Restrictions.is_out_at(self, now: Int) -> Bool { @hard_out is some(frame) and frame <= now }
 
 // Whether a salvo has to be dealt with, by firing or skipping it.
-pub spec fn is_due(turn: Turn, rules: Rules, now: Int) -> Bool {
-  rules.is_out_at(now) or (not rules.is_held and turn.frame <= now)
+pub spec fn is_due(turn: Turn, restrictions: Restrictions, now: Int) -> Bool {
+  restrictions.is_out_at(now) or (not restrictions.is_held and turn.current_frame <= now)
 }
 
 // The first frame at which it is.
-pub spec fn due_from(turn: Turn, rules: Rules) -> Int? {
-  if rules.is_held or rules.is_out_at(turn.frame) { rules.hard_out } else { turn.frame }
+pub spec fn due_from(turn: Turn, restrictions: Restrictions) -> Int? {
+  if restrictions.is_held or restrictions.is_out_at(turn.current_frame) {
+    restrictions.hard_out
+  } else {
+    turn.current_frame
+  }
 }
 
 // Of the salvos that are due, the one with the least rank is dealt with first.
-pub spec fn rank(turn: Turn, rules: Rules, now: Int) -> (Bool, Turn) {
-  (rules.is_out_at(now), turn)
+pub spec fn rank(turn: Turn, restrictions: Restrictions, now: Int) -> (Bool, Turn) {
+  (restrictions.is_out_at(now), turn)
 }
 
 // `out` has those whose hard outs were found to have been reached, and `open` has the rest. That's
 // only brought up to date as far as each reading of the clock needs.
 pub type Lineup { open: Group, out: Group }
   claim every turn: Turn {
-    if @out.get(turn) is some(rules) { rules.hard_out is not none and @open.get(turn) is none }
+    if @out.get(turn) is some(restrictions) {
+      restrictions.hard_out is not none and @open.get(turn) is none
+    }
   }
 
-pub spec fn Lineup.get(self, turn: Turn) -> Rules? { @open.get(turn) else @out.get(turn) }
+pub spec fn Lineup.get(self, turn: Turn) -> Restrictions? { @open.get(turn) else @out.get(turn) }
 
 pub spec fn Lineup.is_same_as(self, other: Lineup) -> Bool {
   every turn: Turn { @get(turn) == other.get(turn) }
@@ -51,14 +58,14 @@ pub fn Lineup.new() -> Lineup {
   Lineup { open: Group.new(), out: Group.new() }
 }
 
-pub fn Lineup.add(edit self, turn: Turn, rules: Rules) {
+pub fn Lineup.add(edit self, turn: Turn, restrictions: Restrictions) {
   proved require @get(turn) is none
 
   claim every other: Turn {
-    @get(other) == if other == turn { some(rules) } else { (old self).get(other) }
+    @get(other) == if other == turn { some(restrictions) } else { (old self).get(other) }
   }
 
-  @open.add(turn, rules)
+  @open.add(turn, restrictions)
 }
 
 pub fn Lineup.remove(edit self, turn: Turn) {
@@ -72,14 +79,14 @@ pub fn Lineup.remove(edit self, turn: Turn) {
 // The first frame at which anything is due.
 pub fn Lineup.next_frame(self) -> Int? {
   claim every turn: Turn {
-    if @get(turn) is some(rules) and due_from(turn, rules) is some(frame) {
+    if @get(turn) is some(restrictions) and due_from(turn, restrictions) is some(frame) {
       result is some(next) and next <= frame
     }
   }
 
   claim if result is not none {
     any turn: Turn {
-      @get(turn) is some(rules) and due_from(turn, rules) == result
+      @get(turn) is some(restrictions) and due_from(turn, restrictions) == result
     }
   }
 
@@ -90,12 +97,15 @@ pub fn Lineup.next_frame(self) -> Int? {
 pub fn Lineup.next_due(edit self, now: Int) -> Turn? {
   claim terminates
   claim @is_same_as(old self)
-  claim if result is some(chosen) { @get(chosen) is some(rules) and is_due(chosen, rules, now) }
+  claim if result is some(chosen) {
+    @get(chosen) is some(restrictions) and is_due(chosen, restrictions, now)
+  }
+
   claim every turn: Turn {
-    if @get(turn) is some(rules) and is_due(turn, rules, now) {
+    if @get(turn) is some(restrictions) and is_due(turn, restrictions, now) {
       result is some(chosen)
         and @get(chosen) is some(its)
-        and rank(chosen, its, now) <= rank(turn, rules, now)
+        and rank(chosen, its, now) <= rank(turn, restrictions, now)
     }
   }
 
@@ -107,7 +117,7 @@ pub fn Lineup.next_due(edit self, now: Int) -> Turn? {
     @reopen(turn)
   }
 
-  while @open.unheld.first() is some(first) and first.key.frame <= now {
+  while @open.unheld.first() is some(first) and first.key.current_frame <= now {
     decreases @open.unheld.size
     invariant @is_same_as(old self) and @out.is_all_out_at(now)
 
@@ -120,7 +130,7 @@ pub fn Lineup.next_due(edit self, now: Int) -> Turn? {
     decreases @open.hard_outs.size
     invariant @is_same_as(old self) and @out.is_all_out_at(now)
     invariant every other: Turn {
-      if @open.unheld.has(other) { other.frame > now }
+      if @open.unheld.has(other) { other.current_frame > now }
     }
 
     @mark_out(turn)
@@ -144,8 +154,8 @@ fn earlier<T: Ordered + Copy>(a: T?, b: T?) -> T? {
 }
 
 type Group {
-  unheld: SortedMap<Turn, Rules>,
-  held: SortedMap<Turn, Rules>,
+  unheld: SortedMap<Turn, Restrictions>,
+  held: SortedMap<Turn, Restrictions>,
   hard_outs: SortedMap<(Int, Turn), ()>,
 }
   claim @unheld.is_valid() and @held.is_valid() and @hard_outs.is_valid()
@@ -159,11 +169,13 @@ type Group {
   }
   claim every entry in @hard_outs.entries() { @get(entry.key.1)?.hard_out == entry.key.0 }
 
-spec fn Group.get(self, turn: Turn) -> Rules? { @unheld.value_of(turn) else @held.value_of(turn) }
+spec fn Group.get(self, turn: Turn) -> Restrictions? {
+  @unheld.value_of(turn) else @held.value_of(turn)
+}
 
 spec fn Group.is_all_out_at(self, now: Int) -> Bool {
   every turn: Turn {
-    if @get(turn) is some(rules) { rules.is_out_at(now) }
+    if @get(turn) is some(restrictions) { restrictions.is_out_at(now) }
   }
 }
 
@@ -171,40 +183,45 @@ fn Group.new() -> Group {
   Group { unheld: SortedMap.new(), held: SortedMap.new(), hard_outs: SortedMap.new() }
 }
 
-fn Group.add(edit self, turn: Turn, rules: Rules) {
+fn Group.add(edit self, turn: Turn, restrictions: Restrictions) {
   proved require @get(turn) is none
 
   claim every other: Turn {
-    @get(other) == if other == turn { some(rules) } else { (old self).get(other) }
+    @get(other) == if other == turn { some(restrictions) } else { (old self).get(other) }
   }
 
-  if rules.is_held { _ = @held.put(turn, rules) } else { _ = @unheld.put(turn, rules) }
-  if rules.hard_out is some(frame) { _ = @hard_outs.put((frame, turn), ()) }
+  if restrictions.is_held {
+    _ = @held.put(turn, restrictions)
+  } else {
+    _ = @unheld.put(turn, restrictions)
+  }
+
+  if restrictions.hard_out is some(frame) { _ = @hard_outs.put((frame, turn), ()) }
 }
 
-fn Group.remove(edit self, turn: Turn) -> Rules? {
+fn Group.remove(edit self, turn: Turn) -> Restrictions? {
   claim result == (old self).get(turn)
   claim every other: Turn {
     @get(other) == if other == turn { none } else { (old self).get(other) }
   }
 
-  rules = try (@unheld.remove(turn) else @held.remove(turn))
-  if rules.hard_out is some(frame) { _ = @hard_outs.remove((frame, turn)) }
-  rules
+  restrictions = try (@unheld.remove(turn) else @held.remove(turn))
+  if restrictions.hard_out is some(frame) { _ = @hard_outs.remove((frame, turn)) }
+  restrictions
 }
 
 fn Group.next_frame(self) -> Int? {
   claim every turn: Turn {
-    if @get(turn) is some(rules) and due_from(turn, rules) is some(frame) {
+    if @get(turn) is some(restrictions) and due_from(turn, restrictions) is some(frame) {
       result is some(next) and next <= frame
     }
   }
 
   claim if result is not none {
     any turn: Turn {
-      @get(turn) is some(rules) and due_from(turn, rules) == result
+      @get(turn) is some(restrictions) and due_from(turn, restrictions) == result
     }
   }
 
-  earlier(@unheld.first()?.key.frame, @hard_outs.first()?.key.0)
+  earlier(@unheld.first()?.key.current_frame, @hard_outs.first()?.key.0)
 }

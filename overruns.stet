@@ -49,7 +49,7 @@ spec fn Schedule.starts_at(self, block: Str, frame: Int) -> Bool {
 }
 
 // Whether the block now has this hold and hard out, and the others have what they had.
-spec fn has_rules(
+spec fn has_restrictions(
   before: Schedule,
   after: Schedule,
   block: Str,
@@ -57,11 +57,11 @@ spec fn has_rules(
   hard_out: Int?,
 ) -> Bool {
   every name: Text? {
-    rules = after.blocks.rules(name)
+    restrictions = after.blocks.restrictions(name)
     if name == block {
-      rules.is_held == is_held and rules.hard_out == hard_out
+      restrictions.is_held == is_held and restrictions.hard_out == hard_out
     } else {
-      rules == before.blocks.rules(name)
+      restrictions == before.blocks.restrictions(name)
     }
   }
 }
@@ -70,7 +70,7 @@ spec fn has_rules(
 pub fn Schedule.move(edit self, block: Str, frames: Int) fails BlockError {
   claim succeeds == ((old self).has_salvos(block) and (old self).has_room(block, frames))
   claim if succeeds {
-    is_moved(old self, self, block, frames) and rules_stay(old self, self)
+    is_moved(old self, self, block, frames) and restrictions_stay(old self, self)
   } else {
     identical(self, old self)
   }
@@ -84,32 +84,32 @@ pub fn Schedule.hold(edit self, block: Str) fails BlockError {
   claim succeeds == (old self).has_salvos(block)
   claim if succeeds {
     identical(@waiting, old @waiting)
-      and has_rules(old self, self, block, true, (old @blocks).rules(block).hard_out)
+      and has_restrictions(old self, self, block, true, (old @blocks).restrictions(block).hard_out)
   } else {
     identical(self, old self)
   }
 
   @check_has_salvos(block)
-  @blocks.set_rules(block, Rules { ..@blocks.rules(block), is_held: true })
+  @blocks.set_restrictions(block, Restrictions { ..@blocks.restrictions(block), is_held: true })
 }
 
 // Ends a block's hold, and moves it so that its earliest salvo is `lead` frames from now.
 pub fn Schedule.release(edit self, block: Str, lead: Size) fails BlockError | ClockError | WrongRate
     uses HouseClock {
-  spec rules = (old @blocks).rules(block)
+  spec restrictions = (old @blocks).restrictions(block)
 
   claim if succeeds {
-    rules.is_held and has_rules(old self, self, block, false, rules.hard_out)
+    restrictions.is_held and has_restrictions(old self, self, block, false, restrictions.hard_out)
   } else {
     identical(self, old self)
   }
 
   // A block that's held is released if the clock gives a good reading, and there's room.
-  claim if rules.is_held { HouseClock.now.calls.size == 1 }
+  claim if restrictions.is_held { HouseClock.now.calls.size == 1 }
   claim every HouseClock.now() returned answer {
     if answer is :reading(now) and now.timecode.rate == @rate {
       if (old @blocks).first(block) is some(first) {
-        frames = now.frame_count() + lead - first.frame
+        frames = now.frame_count() + lead - first.current_frame
         succeeds == (old self).has_room(block, frames)
           and (fails or is_moved(old self, self, block, frames))
       } else {
@@ -127,16 +127,16 @@ pub fn Schedule.release(edit self, block: Str, lead: Size) fails BlockError | Cl
     }
   }
 
-  if not @blocks.rules(block).is_held { fail BlockError.not_held(block) }
+  if not @blocks.restrictions(block).is_held { fail BlockError.not_held(block) }
   now = read_clock()
   @check_rate(now)
   if @blocks.first(block) is some(first) {
     prove @waiting.get(first.id) is some(salvo)
       and salvo.block == block
-      and salvo.at.frame_count() == first.frame
-    prove @starts_at(block, first.frame)
-    frames =
-      (now.frame_count() + lead).checked_sub(first.frame) else panic("a frame count is under 2^55")
+      and salvo.at.frame_count() == first.current_frame
+    prove @starts_at(block, first.current_frame)
+    frames = (now.frame_count() + lead).checked_sub(first.current_frame)
+      else panic("a frame count is under 2^55")
     @shift(block, frames)
     prove @waiting.get(first.id) is some(salvo)
       and salvo.block == block
@@ -144,7 +144,7 @@ pub fn Schedule.release(edit self, block: Str, lead: Size) fails BlockError | Cl
     prove @starts_at(block, now.frame_count() + lead)
   }
 
-  @blocks.set_rules(block, Rules { ..@blocks.rules(block), is_held: false })
+  @blocks.set_restrictions(block, Restrictions { ..@blocks.restrictions(block), is_held: false })
 }
 
 // Has a block's salvos skipped once the clock reaches this time, which replaces any that it had.
@@ -152,25 +152,34 @@ pub fn Schedule.set_hard_out(edit self, block: Str, at: HouseTime) fails BlockEr
   claim succeeds == ((old self).has_salvos(block) and at.timecode.rate == @rate)
   claim if succeeds {
     identical(@waiting, old @waiting)
-      and has_rules(old self, self, block, (old @blocks).rules(block).is_held, at.frame_count())
+      and has_restrictions(
+        old self,
+        self,
+        block,
+        (old @blocks).restrictions(block).is_held,
+        at.frame_count(),
+      )
   } else {
     identical(self, old self)
   }
 
   @check_has_salvos(block)
   @check_rate(at)
-  @blocks.set_rules(block, Rules { ..@blocks.rules(block), hard_out: at.frame_count() })
+  @blocks.set_restrictions(block, Restrictions {
+    ..@blocks.restrictions(block),
+    hard_out: at.frame_count(),
+  })
 }
 
 // Returns false if the block had no hard out.
 pub fn Schedule.clear_hard_out(edit self, block: Str) -> Bool {
-  claim result == ((old @blocks).rules(block).hard_out is not none)
+  claim result == ((old @blocks).restrictions(block).hard_out is not none)
   claim identical(@waiting, old @waiting)
-    and has_rules(old self, self, block, (old @blocks).rules(block).is_held, none)
+    and has_restrictions(old self, self, block, (old @blocks).restrictions(block).is_held, none)
 
-  rules = @blocks.rules(block)
-  @blocks.set_rules(block, Rules { ..rules, hard_out: none })
-  rules.hard_out is not none
+  restrictions = @blocks.restrictions(block)
+  @blocks.set_restrictions(block, Restrictions { ..restrictions, hard_out: none })
+  restrictions.hard_out is not none
 }
 
 fn Schedule.check_has_salvos(self, block: Str) fails BlockError {
@@ -182,7 +191,7 @@ fn Schedule.check_has_salvos(self, block: Str) fails BlockError {
 fn Schedule.shift(edit self, name: Str, frames: Int) fails BlockError {
   claim succeeds == (old self).has_room(name, frames)
   claim if succeeds {
-    is_moved(old self, self, name, frames) and rules_stay(old self, self)
+    is_moved(old self, self, name, frames) and restrictions_stay(old self, self)
   } else {
     identical(self, old self)
   }
@@ -193,10 +202,10 @@ fn Schedule.shift(edit self, name: Str, frames: Int) fails BlockError {
       and (shifted(@rate, first, frames) is none or shifted(@rate, last, frames) is none) {
     prove @waiting.get(first.id) is some(salvo)
       and salvo.block == name
-      and salvo.at.frame_count() == first.frame
+      and salvo.at.frame_count() == first.current_frame
     prove @waiting.get(last.id) is some(salvo)
       and salvo.block == name
-      and salvo.at.frame_count() == last.frame
+      and salvo.at.frame_count() == last.current_frame
     fail :out_of_range(name)
   }
 
@@ -228,7 +237,7 @@ fn Schedule.shift(edit self, name: Str, frames: Int) fails BlockError {
           and was.block == name
           and not unmoved.has(turn.id.turn_at(was.at))
           and turn.number == turn.id.number
-          and turn.frame == was.at.frame_count() + frames
+          and turn.current_frame == was.at.frame_count() + frames
       }
     }
 
@@ -262,10 +271,10 @@ fn set_time(edit waiting: SortedMap<SalvoId, Salvo>, id: SalvoId, at: HouseTime)
 }
 
 fn shifted(rate: Rate, turn: Turn, frames: Int) -> HouseTime? {
-  claim (result is not none) == is_numbered(rate, turn.frame + frames)
+  claim (result is not none) == is_numbered(rate, turn.current_frame + frames)
   claim if result is some(time) {
-    time.timecode.rate == rate and time.frame_count() == turn.frame + frames
+    time.timecode.rate == rate and time.frame_count() == turn.current_frame + frames
   }
 
-  HouseTime.from_frame_count(rate, try turn.frame.checked_add(frames))
+  HouseTime.from_frame_count(rate, try turn.current_frame.checked_add(frames))
 }

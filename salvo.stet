@@ -13,7 +13,7 @@ import tasks
 import ./blocks { Blocks }
 import ./firing
 import ./house_time
-import ./lineup { Rules, Turn }
+import ./lineup { Restrictions, Turn }
 import ./timecode
 
 // The claims on `fire_next` and `fire_now` cover all that goes on air, as nothing else here can
@@ -59,19 +59,19 @@ pub data Fallback {
   window: Size? = none,  // How many frames after the salvo's time it may start, if there's a limit.
 }
 
-fn Fallback.may_start(self, frames_late: Int) -> Bool {
+fn Fallback.is_in_window(self, frames_late: Int) -> Bool {
   window = @window else return true
   frames_late <= window
 }
 
 // Refers to a salvo in the schedule that returned it, and to nothing in any other. A schedule's ids
 // sort by the times that their salvos were added with, and then by when they were added.
-pub type SalvoId { frame: Int, number: Size, schedule: Int }
+pub type SalvoId { original_frame: Int, number: Size, schedule: Int }
 
 SalvoId is Equal, Ordered
 
 fn SalvoId.turn_at(self, time: HouseTime) -> Turn {
-  Turn { frame: time.frame_count(), number: @number, id: self }
+  Turn { current_frame: time.frame_count(), number: @number, id: self }
 }
 
 pub type Outcome = fired(Ending) | fell_back(fallback: Text, ending: Ending) | skipped

@@ -31,7 +31,7 @@ pub unique type Schedule {
   }
 
   // A salvo that has no block is never held, and has no hard out.
-  claim @blocks.rules(none) == Rules {}
+  claim @blocks.restrictions(none) == Restrictions {}
 
   claim every pub method { @identity == old @identity }
 
@@ -55,13 +55,15 @@ spec fn others_still_wait(before: Schedule, after: Schedule, id: SalvoId) -> Boo
 }
 
 // Whether each block has the same hold and hard out in both.
-spec fn rules_stay(before: Schedule, after: Schedule) -> Bool {
-  every name: Text? { after.blocks.rules(name) == before.blocks.rules(name) }
+spec fn restrictions_stay(before: Schedule, after: Schedule) -> Bool {
+  every name: Text? {
+    after.blocks.restrictions(name) == before.blocks.restrictions(name)
+  }
 }
 
-spec fn Schedule.is_held(self, salvo: Salvo) -> Bool { @blocks.rules(salvo.block).is_held }
+spec fn Schedule.is_held(self, salvo: Salvo) -> Bool { @blocks.restrictions(salvo.block).is_held }
 
-spec fn Schedule.hard_out(self, salvo: Salvo) -> Int? { @blocks.rules(salvo.block).hard_out }
+spec fn Schedule.hard_out(self, salvo: Salvo) -> Int? { @blocks.restrictions(salvo.block).hard_out }
 
 spec fn Schedule.is_out(self, salvo: Salvo, now: HouseTime) -> Bool {
   @hard_out(salvo) is some(frame) and now.frame_count() >= frame

@@ -5,7 +5,7 @@ part of salvo
 // Stores a salvo. If its time has already passed, it's simply late.
 pub fn Schedule.add(edit self, take salvo: Salvo) -> SalvoId fails WrongRate {
   claim fails == (old salvo.at.timecode.rate != @rate)
-  claim rules_stay(old self, self)
+  claim restrictions_stay(old self, self)
   claim if succeeds {
     not (old self).has(result)
       and not (old self).is_over(result)
@@ -25,15 +25,16 @@ pub fn Schedule.add(edit self, take salvo: Salvo) -> SalvoId fails WrongRate {
 
   // Its id sorts in the same way among those of the salvos that haven't been moved.
   claim if succeeds {
-    result.frame == (old salvo.at).frame_count() and every entry in (old self).waiting.entries() {
-      if entry.key.frame == entry.value.at.frame_count() {
-        (result < entry.key) == house_time.is_earlier(old salvo.at, entry.value.at)
+    result.original_frame == (old salvo.at).frame_count()
+      and every entry in (old self).waiting.entries() {
+        if entry.key.original_frame == entry.value.at.frame_count() {
+          (result < entry.key) == house_time.is_earlier(old salvo.at, entry.value.at)
+        }
       }
-    }
   }
 
   @check_rate(salvo.at)
-  id = SalvoId { frame: salvo.at.frame_count(), number: @added, schedule: @identity }
+  id = SalvoId { original_frame: salvo.at.frame_count(), number: @added, schedule: @identity }
   var block = @blocks.take_out(salvo.block)
   _ = block.turns.put(id.turn_at(salvo.at), ())
   @blocks.put_back(salvo.block, block)
@@ -45,14 +46,14 @@ pub fn Schedule.add(edit self, take salvo: Salvo) -> SalvoId fails WrongRate {
 // Withdraws a salvo along with its fallback. Returns false if it wasn't waiting here.
 pub fn Schedule.cancel(edit self, id: SalvoId) -> Bool {
   claim result == (old self).has(id) and not @has(id) and others_still_wait(old self, self, id)
-  claim rules_stay(old self, self)
+  claim restrictions_stay(old self, self)
 
   @remove(id) is not none
 }
 
 fn Schedule.remove(edit self, id: SalvoId) -> Salvo? {
   claim identical(result, (old self).waiting.get(id))
-  claim not @has(id) and others_still_wait(old self, self, id) and rules_stay(old self, self)
+  claim not @has(id) and others_still_wait(old self, self, id) and restrictions_stay(old self, self)
 
   salvo = try @waiting.remove(id)
   var block = @blocks.take_out(salvo.block)
@@ -92,7 +93,7 @@ pub fn Schedule.list(self) -> List<WaitingSalvo> {
     name: salvo.name,
     at: salvo.at,
     block: salvo.block,
-    is_held: @blocks.rules(salvo.block).is_held,
+    is_held: @blocks.restrictions(salvo.block).is_held,
   })
 
   prove every i in 0..list.size {
