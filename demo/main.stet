@@ -22,7 +22,7 @@ fn add_bulletin(edit schedule: Schedule) {
     at: at("17:59:59;20"),
     window: 5,
     takes: [change("program", "remote")],
-    fallback: Fallback { name: "studio", takes: [change("program", "studio")] },
+    fallback: Fallback { name: "studio", window: 150, takes: [change("program", "studio")] },
   })
 
   _ = schedule.add(Salvo {
