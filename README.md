@@ -1,26 +1,35 @@
 # salvo
-A Stet package that fires salvos of broadcast takes on exact timecodes. A salvo that has missed its lateness window gives way to its fallback, or is skipped and logged if it has none or that's too late as well. If a take fails, the takes before it are undone in reverse order. When a live item overruns, a block of salvos can be held, released and moved. When one ends early, a salvo can be fired by hand.
+This Stet package is for broadcast playout. It fires salvos, which are groups of takes such as routing changes and graphics cues, on exact timecodes. A salvo that has missed its lateness window gives way to its fallback, or is skipped and logged. If a take fails, the takes before it are undone in reverse order.
 
-Add it with `stet add DIR studio/salvo`, and put `may use tasks, Log, Clock` below its entry in package.stet. Only the fake house clock uses `Clock`.
+## A first program
+Run `stet new playout tool empty`, and in that folder run `stet add DIR studio/salvo`, where DIR is this package's folder. Put `may use tasks, Log, Clock` below the new entry in package.stet, and save this as src/main.stet.
 
 ```stet
-import studio/salvo { ClockError, Fallback, HouseTime, Report, Salvo, Timecode }
-import studio/salvo/devices { change }
+import studio/salvo { ClockError, Fallback, HouseClock, HouseTime, Report, Salvo, Timecode }
+import studio/salvo/devices { Devices, change }
 import tasks
 
-fn at(timecode: Str) -> HouseTime {
-  HouseTime { day: 0, timecode: Timecode.parse(:fps_29_97_drop, timecode) }
+fn main() {
+  with HouseClock = StoppedClock { time: at("18:00:02;00") }, Devices = PretendStudio {} {
+    play_news()
+  }
 }
 
 fn play_news() {
   salvo.with_schedule(:fps_29_97_drop, (edit schedule) => {
     _ = schedule.add(Salvo {
-      name: "live report",
+      name: "titles",
       at: at("18:00:00;00"),
       window: 5,  // Frames.
-      takes: [change("program", "remote"), change("logo", "on")],
-      // Without a window, a long stall would put the slate on air after the report was over.
+      takes: [change("program", "titles")],
       fallback: Fallback { name: "slate", window: 150, takes: [change("program", "slate")] },
+    })
+
+    _ = schedule.add(Salvo {
+      name: "live report",
+      at: at("18:00:02;00"),
+      window: 5,
+      takes: [change("program", "remote"), change("logo", "on")],
     })
 
     while not schedule.is_empty() {
@@ -31,61 +40,80 @@ fn play_news() {
   })
 }
 
+fn at(timecode: Str) -> HouseTime {
+  HouseTime { day: 0, timecode: Timecode.parse(:fps_29_97_drop, timecode) }
+}
+
 fn show(report: Report) {
   match report.outcome {
-    :fired(ending) | :fell_back(_, ending) => Console.print("{report.name}: {ending}")
+    :fired(ending) => Console.print("{report.name}: {ending}")
+    :fell_back(fallback, ending) => Console.print("{fallback}, for {report.name}: {ending}")
     :skipped => {}  // It has been logged.
+  }
+}
+
+// Yours would read the station's timecode.
+type StoppedClock { time: HouseTime }
+
+StoppedClock is HouseClock {
+  fn now(self) -> HouseClock.now { :reading(@time) }
+}
+
+// Takes run as tasks, so a provider that changes its own state has to be shared.
+shared type PretendStudio { states: Map<Text, Text> = Map() }
+
+PretendStudio is Devices {
+  fn read(self, control: Str) -> Devices.read { :state(@states.get(control) else "off") }
+
+  fn set(edit self, control: Str, state: Str) -> Devices.set {
+    if control == "logo" { return :refused("locked") }
+    @states[control] = state
+    Console.print("{control} is now {state}")
+    :done
   }
 }
 ```
 
-**Give each fallback a window.** One that has none fires however late it is, so after a stall the fallbacks of items that are over flash on air one after another, and can make a salvo that was on time miss its own window. Both windows are counted from the salvo's timecode. A fallback's never shortens the salvo's, so it has to be the longer one for the fallback to fire at all.
+The titles are two seconds late and the logo is locked, so `stet run` prints this:
 
-Your program provides two ports around `with_schedule`: `salvo.HouseClock`, which gives the day and timecode, and `devices.Devices`, which reads and sets named controls. demo/main.stet provides both, and `stet run demo/main.stet` plays it. Takes run as tasks, so a provider that changes its own state has to be a `shared type`.
+```text
+program is now slate
+slate, for titles: on air
+program is now remote
+program is now slate
+live report: rolled back, as logo to on was refused (locked)
+```
+
+Provide the clock and the devices around `with_schedule`, and **make every take inside it.** For a clock that runs, see demo/main.stet.
+
+A salvo that fires has one of three endings. `:committed` means that every take is on air, and `:rolled_back` that they were all undone. `:needs_operator` names the takes that may have been left on air, because one went unanswered, was cut short or panicked, or an undo failed. **Raise an alarm for that one.**
 
 | Call | What it does |
 |-|-|
-| `schedule.add(salvo)` | Stores a salvo, and returns its id for this schedule's `has`, `cancel` and `fire_now`. Any other schedule returns false for that id or refuses it, and ids from different schedules are never equal. |
+| `schedule.add(salvo)` | Stores a salvo, and returns its id for this schedule's `has`, `cancel` and `fire_now`. |
 | `schedule.fire_next()` | Reads the clock, and deals with the earliest salvo that's due. Call it until it returns none, at least once a frame. |
-| `schedule.fire_now(id)` | Fires a waiting salvo by hand, whatever its time. See below. |
-| `schedule.next_time()` | Returns the time of the earliest salvo that isn't held, or the hard out of a block with salvos waiting if that's earlier. |
-| `schedule.is_empty()`, `schedule.list()` | Say whether nothing is waiting, and list what is, by time and then in the order added. Both count held salvos. Each line has `id`, `name`, the current time `at`, `block` and `is_held`. |
-| `devices.change(control, state)` | Makes a take whose undo restores the state that it replaced, unless the control has been changed again. |
-| `Take { name, run, undo }` | Makes a take from your own handlers, which may use any port. `undo` is given the text that `run` returned. Either can fail with a `Fault`. |
-| `timecode.frame_count()`, `Timecode.from_frame_count(rate, count)` | Convert to and from frames since midnight. The rates go from 23.976 to 60, with drop-frame at 29.97 and 59.94. |
-| `last_reading.nearest(timecode)` | Works out the day, for a clock that only gives timecodes. It has to be read more often than every 12 hours. |
-
-A salvo or a fallback that fires has one of three endings. `:committed` means that every take is on air, and `:rolled_back` that none is, subject to the three limits below. `:needs_operator` names the takes that may have been left on air, because one went unanswered, was cut short or panicked, or an undo failed. **Raise an alarm for that one.** If a `devices.change` has tried to send its new state and is then unconfirmed for any reason, its old state is sent once, before the earlier takes are undone. Nothing sets back a take of your own.
-
-Before a `devices.change` is undone, its control is read. If it shows any state but the one that the change set, nothing is sent, and the undo fails with a reason that gives that state. If it can't be read, the old state is sent. Once a control has been found changed, it's sent nothing more, and the salvo's earlier changes of it count as failed undos too. The rollback knows those by their `control`, so to adapt a change, write `Take { ..change(…), name: "fade" }`. If you replace its `undo`, call the old one and pass its fault on. **A take of your own that only calls a change's handlers has to set `control` too,** or the rollback can't tell what it sets.
-
-An undo restores the state that its change read, and there are three limits on what it can see. Someone else's change can't be seen if:
-- it's to the same state as the salvo's change,
-- it comes between the change's read and its send, or
-- it comes between the undo's read and its send.
-
-**A `:rolled_back` ending is subject to all three.** So with no alarm, a rollback can overwrite an operator's cut, or put back a take that another schedule has just undone.
-
-For a rollback to work, your program has to see to these:
-- **Give each control to one schedule at a time.**
-- A `Devices` provider reads a state back just as it was set. One that's sent "remote" and reads back "REMOTE" makes the control look changed, so the take stays on air.
-- A schedule that runs beside other tasks has its own `tasks.isolated` around `with_schedule`. Otherwise a panic in one of them stops the salvo midway. If you provide `Log`, do so outside that call.
-- Handlers and providers have their own time limits, and don't wait inside `as_cleanup`. The package only limits an undo after a cancel or a deadline, and can't limit one that's in a cleanup of its own.
-
-After a cancel or a deadline, a salvo's undos share 5 seconds, and one that overruns its share is reported as failed. To allow longer, write `tasks.uncanceled(30s, () => schedule.fire_next())`. The salvo then carries on through a cancel or an outer deadline, with 30 seconds for its takes and undos before those 5 begin. Have your loop test `tasks.is_canceled()`, since that call no longer fails when it's interrupted from outside.
-
-A canceled program can fire a close-down salvo with `as_cleanup(() => schedule.fire_now(id))`. Its undos share what its takes leave of the 5 seconds. **A take that hangs there uses all of them,** and leaves no time for any undo, so have your provider give up well before that.
+| `schedule.next_time()` | Returns when the next salvo or hard out is due. It leaves out held salvos. |
+| `schedule.list()`, `schedule.is_empty()` | Say what's waiting, held or not. |
+| `change(control, state)` | Makes a take that reads a control and sets it. Its undo reads the control again, and restores the old state unless someone else has changed it. If the change goes unconfirmed, its old state is sent once. |
+| `Take { name, run, undo }` | Makes a take from your own handlers, which can fail with a `Fault`. `undo` is given the text that `run` returned. |
+| `timecode.frame_count()`, `Timecode.from_frame_count(rate, count)` | Convert to and from frames since midnight, at rates from 23.976 to 60. |
+| `last_reading.nearest(timecode)` | Works out the day, for a clock that only gives timecodes and is read more often than every 12 hours. |
 
 ## When a live item overruns
-Give the salvos that follow it a block, as in `Salvo { name: "break", …, block: "after the final" }`. Hold that, and release it when the item ends. The other salvos go on firing meanwhile. Here `Match` is a port of your own.
+Give the salvos that follow it a block, as in `Salvo { …, block: "post" }`. Hold that, and release it when the item ends. The other salvos go on firing meanwhile. This example and the next add to the first program, with their imports at its top.
 
 ```stet
+import studio/salvo { Schedule }
+
+port Match {
+  is_over() -> Bool
+}
+
 fn play_after_match(edit schedule: Schedule, block: Str) {
   schedule.hold(block)
   schedule.set_hard_out(block, at("22:00:00;00"))  // What doesn't fit before the news is skipped.
   var is_held = true
 
-  // `next_time` won't do here, since it can be none while salvos are held.
   while not schedule.is_empty() {
     // A release that finds no signal changes nothing, so it's tried again.
     due = {
@@ -104,22 +132,16 @@ fn play_after_match(edit schedule: Schedule, block: Str) {
 }
 ```
 
-| Call | What it does |
-|-|-|
-| `schedule.move(block, frames)` | Shifts the block's waiting salvos by real frames, later or, if negative, earlier. Their windows go by their new times, so one that's moved into the past is late. Their ids still work, but no longer sort by time. A salvo that's added afterwards has the time it's given. |
-| `schedule.hold(block)` | Keeps them waiting, however late it gets. They can still be moved or canceled. |
-| `schedule.release(block, lead)` | Reads the clock, ends the hold, and moves the block so that its earliest salvo is `lead` frames after that reading. It fires nothing itself. |
-| `schedule.set_hard_out(block, time)` | Once the clock reads that time or later, the block's salvos are skipped and logged, held or not, after any others that are due. Their reports are `:skipped` with `hit_hard_out` set, and `frames_late` may be negative. The time doesn't move with the block, and replaces any that it had. |
-| `schedule.clear_hard_out(block)` | Removes the hard out, and returns false if there wasn't one. |
+`schedule.move(block, frames)` shifts a block later, or earlier if that's negative. Once the clock reaches a block's hard out, its salvos are skipped and logged, held or not, and their reports have `hit_hard_out` set. `schedule.clear_hard_out(block)` removes it.
 
-A call that's refused changes nothing. It fails with a `BlockError` if you move, hold or set a hard out for a block with no waiting salvos, release one that isn't held, or would take a salvo beyond the days that an i32 can number. A release can also fail as `fire_next` does, and a hard out with `WrongRate`.
-
-**Don't reuse a block's name** unless you've released it and cleared its hard out. Both outlast the block's salvos, and cover any that are added later. So if tomorrow's salvos join tonight's block, a hard out that has passed skips them all at once, and a hold that was left on keeps them from ever firing. A name that includes the date is safest.
+You get a `BlockError` if you move, hold or set a hard out for a block with no waiting salvos, release one that isn't held, or take a salvo beyond the days that an i32 can number. A release is also refused if the clock can't be read, and so is a reading or a hard out at another rate.
 
 ## Firing a salvo by hand
-`schedule.fire_now(id)` reads the clock, makes that reading the salvo's time, and fires it at once as itself, however early or late that is. The report has the same id, and is 0 frames late. A take that fails rolls it back as usual, and however it ends, it's no longer waiting. No other salvo is fired, skipped or moved, even one that's due or in the same block.
+`schedule.fire_now(id)` makes the clock's reading a waiting salvo's time, fires it at once as itself, and then logs that.
 
 ```stet
+import studio/salvo { SalvoId }
+
 fn fire_for_operator(edit schedule: Schedule, id: SalvoId) {
   report = schedule.fire_now(id) catch refusal {
     Console.print("not fired: {refusal}")  // Nothing has changed.
@@ -130,87 +152,62 @@ fn fire_for_operator(edit schedule: Schedule, id: SalvoId) {
 }
 ```
 
-After its takes and any undos, and before the call returns, one line is logged, such as `salvo break was fired by hand at "21:44:20:00 on day 0": it was due at "21:45:00:00 on day 0"`. So a stalled log holds up the call, but not the salvo.
-
-A call that's refused changes, sends and logs nothing. **It doesn't override a hold or a hard out,** so release the block or clear its hard out first.
-
-| It fails with | If |
-|-|-|
-| `FireError.not_waiting` | The salvo has been fired, skipped or canceled, or the id is another schedule's. |
-| `FireError.held(block)` | The salvo's block is held. |
-| `ClockError` or `WrongRate` | The clock can't be read or has another rate, as for `fire_next`. |
-| `FireError.past_hard_out(block)` | The reading is at or past the block's hard out. The salvo is left for `fire_next` to skip. |
+It's refused with a `FireError` if the salvo isn't waiting, or its block is held or has reached its hard out. Like `fire_next`, it fails with a `ClockError` or `WrongRate` if the clock can't be read or has another rate.
 
 ## Testing your automation
-`with salvo, devices` gives a test a fake house clock and fake devices. The clock runs in simulated time once it's `set`, and can `lose_signal`. A control can work, be slow, refuse or go silent.
+`with salvo, devices` gives a test a fake clock and fake devices. The clock runs in simulated time once it's `set`, and can `lose_signal`. A control can work, be slow, refuse or go silent. This goes in src/main.tests, and needs no more imports.
 
 ```stet
-import studio/salvo { HouseClock }
-import studio/salvo/devices { Devices }
-
 test "a locked logo takes the live report off air again" with salvo, devices {
   HouseClock.set(at("17:59:59;00"))
   Devices.add("program", "studio")
   Devices.add("logo", "off", :refuses("locked"))
   play_news()
-  expect Devices.changes == ["program=remote", "program=studio"]
+  expect Devices.changes == ["program=titles", "program=remote", "program=titles"]
 }
 ```
 
+## Limits
+**Timing**
+- Give each fallback a window, which is counted from the salvo's time and has to be longer than the salvo's. A fallback with none fires however late it is, so after a stall, stale ones flash on air and can make the next salvo late.
+- A window or a hard out only limits when a salvo starts. A slow read can put a change on air past both, reported as 0 frames late.
+- One bad clock reading can use a salvo up, and a restart forgets what has fired.
+- Don't reuse a block's name until you've released it and cleared its hard out. Both outlast the block's salvos, and would cover tomorrow's.
+
+**Controls that others use**
+- Give each control to one schedule at a time. A rollback can't see someone else's change if it's to the same state, or comes between a read and the send that follows it. It can then overwrite an operator's cut, or put back another schedule's take, and still end as `:rolled_back`.
+- Setting back an unconfirmed change doesn't read first. That can overwrite an operator's cut, as can an undo whose read goes unanswered, or your own undo.
+- A provider has to read a state back just as it was set. If "remote" comes back as "REMOTE", the control looks changed, and the take stays on air.
+- A take of your own is never set back. If it wraps a change, keep the change's `control` and pass on its undo's fault, or the rollback can't spare a control that it has found changed.
+
+**Cancels, deadlines and panics**
+- Until a cancel or a deadline, the package limits no wait. Give your handlers and providers their own time limits, and don't have them wait inside `as_cleanup`.
+- After one, a salvo's undos share 5 seconds, and any that overruns its share is reported as failed. So a large salvo on healthy devices may be only partly undone. At 20 ms a call, 39 of 120 routes stayed on air. A stall of the process can also use up the 5 seconds.
+- To allow longer, write `tasks.uncanceled(30s, () => schedule.fire_next())`. That call carries on through an interruption, so have your loop test `tasks.is_canceled()`.
+- A canceled program can fire a close-down salvo with `as_cleanup(() => schedule.fire_now(id))`. **A take that hangs there uses all 5 seconds,** and leaves none for any undo.
+- A panic in a task beside the schedule stops a salvo midway, with no undos or report. So put `tasks.isolated` around `with_schedule`, and provide any `Log` outside that. It doesn't help with a panic in a shared provider's `edit self` method, which ends the process.
+
 ## What's proved
-**Timecodes**
-- Each rate runs at the speed that it's named for, and has exactly the standard's timecodes. Counted from midnight, drop-frame stays within 150 ms of real time all day.
-- Every valid timecode, at every rate, comes back unchanged from its frame count. Counts keep timecodes in order with no gaps, across midnight too.
-- `Timecode.parse` accepts exactly the text that spells a valid timecode, and returns that timecode.
-- `nearest` picks the closest day. At the same rate it always finds one, unless it starts from the first or last day that an i32 can number.
+- Each rate has its named speed and exactly the standard's timecodes, which `Timecode.parse` reads correctly. Every timecode comes back unchanged from its frame count, counts keep timecodes in order across midnight, and `nearest` picks the closest day.
+- No salvo or fallback fires before its current time, by the clock's latest reading. Each salvo is fired, replaced by its fallback or skipped at most once, and never after it's canceled.
+- Given a good reading, `fire_next` deals with the earliest salvo that's due, and with those past a hard out last. Ties go by the order added. Unless a hard out skips it, a salvo's own takes fire within its window, and after that its fallback's, within theirs. Otherwise it's skipped.
+- Every skip is logged, and a line is logged if `with_schedule` returns or fails with salvos waiting. `list`, `is_empty` and `next_time` agree with what's waiting, and a schedule never gives out an id twice.
+- Nothing of a block starts while it's held or the clock has reached its hard out, even by hand. A hard out skips nothing before then. A move or a release shifts all of the block's salvos equally, and no others.
+- `fire_now` fires just that salvo, as itself, and logs one line. It and the calls on a block are refused exactly in the cases above, and then change nothing.
+- Takes are started in order, none after one has failed, and none after the package has logged anything in that call. The earlier takes' undos are then started once each, newest first, except on a control that an undo has found changed.
+- The ending is `:committed` exactly when every take succeeded, and `:rolled_back` exactly when one was refused and no undo failed. It names each that failed.
+- A change never sets a control that it couldn't read, and only succeeds if the device confirms it. If it fails as unconfirmed, it has tried once to set the old state back. Its undo sends the old state once, unless its read gave a state other than the change's.
+- The arithmetic of an undo's share leaves each later undo an equal part of the last second, or of what's left of it.
 
-**The schedule**
-- No salvo or fallback fires before its day and timecode, by the clock's latest reading. Moving a salvo or firing it by hand gives it a new time.
-- A salvo is fired, replaced by its fallback or skipped at most once, and never after it's canceled.
-- A schedule never gives out an id twice, and only holds ids that carry its own identity. That no two schedules have the same identity is only tested.
-- Unless a hard out skips it, `fire_next` fires a salvo's own takes within its window, and its fallback's after that. A late salvo that has no fallback, or is past the fallback's window too, is skipped and logged. The takes are the ones that were stored, and the report says what happened.
-- Given a reading at the schedule's rate, `fire_next` deals with the earliest salvo that's due and is neither held nor past its hard out. A tie goes to the one that was added first. The others stay as they were.
-- `next_time` is the time of the earliest salvo that isn't held, or the earliest hard out of a block with salvos waiting if that's sooner. It's none only if there's neither.
-- `list` has each waiting salvo once, in order, with its name, current time, block and hold. `is_empty` is true exactly when none is waiting.
-- When `with_schedule` returns or fails with salvos still waiting, a line is logged.
-
-**Blocks**
-- Nothing of a block starts while it's held, or while the clock's latest reading is at or past its hard out, even by hand.
-- A hard out skips nothing until the clock has reached it. It then skips its block's salvos, earliest first, after any others that are due. Each skip is reported and logged.
-- A move or a release shifts each of the block's waiting salvos by the same number of frames, and changes nothing else about them or any other salvo. None is lost or repeated. After a release, the earliest is exactly the lead after the clock's reading.
-- A hold or a hard out is only changed by the call that sets or ends it for that block, so it outlasts the block's salvos.
-- A call on a block is refused exactly in the cases listed under "When a live item overruns", and then changes nothing.
-
-**Firing by hand**
-- `fire_now` fires the salvo with that id once, with its own takes and never its fallback's. One line is logged by the time it returns. The report has its id, name and ending, and is 0 frames late.
-- That salvo never fires again, as itself or as its fallback.
-- Every other salvo, hold and hard out stays as it was.
-- It's refused exactly in the cases in its table, and then changes nothing, runs no take and logs nothing.
-
-**Takes**
-- Takes are started in order, and none after one has failed.
-- Neither `fire_next` nor `fire_now` logs anything before starting a take or an undo. That leaves out what your own code logs, and the runtime's reports, as of a panic.
-- The earlier takes' undos are then started, newest first, once each, with what their takes returned. But once an undo reports that its control has been changed, that control's remaining undos aren't started, and count as failed.
-- The ending is `:committed` exactly when every take succeeded, and `:rolled_back` exactly when one was refused and no undo failed. It names the take that failed, and every undo that did.
-- After a cancel or a deadline, an undo's share of the time leaves each later undo an equal part of the last second, or of what's left of it. Only that arithmetic is proved.
-
-**`devices.change`**
-- It never sets a control whose state it couldn't read. It sends the new state, and after that nothing but the old one.
-- It only succeeds if the device confirmed the change, and is only refused if nothing was sent or the device refused it. If it fails as unconfirmed, it has tried once to set the old state back, and otherwise it hasn't. That it fails in that way if its provider panics or is cut short as it sends is only tested.
-- Its undo tries to read the control first. If the answer is another state, it sends nothing, and reports that the control has been changed. If it's the same state, or there's no answer, it sends the old state once, and succeeds exactly when the device confirms that.
-
-**The proofs cover the calls that one salvo makes, and not what ends up on air.** The air is also subject to the three limits on seeing someone else's change.
-
-The proofs suppose that your handlers don't themselves fire salvos, and that no panic or limit stops the call midway, as a panic in a task beside it or in a shared provider's `edit self` method would. They can't know that your clock is right, that a device tells the truth, or that your undo really undoes its take. The rates are proved against a second description of the standard, in timecode.stet.
+The proofs cover the calls that one salvo makes, and not what ends up on air. They suppose that your handlers don't fire salvos, and that no panic or limit stops the call midway. They can't know that your clock is right or that a device tells the truth.
 
 ## What's only tested
-- The last step to a handler: that starting a take calls its `run` and starting an undo calls its `undo`, that their results, faults and panics are passed back, that one which is cut short counts as failed, and that `devices.change` joins its code to those two correctly and names its control. Generated schedules, with their moves, holds, hard outs and salvos fired by hand, are also compared with a plain model.
-- That `devices.change` sends its change whenever it can read the control. That once it has, it's set back whenever its salvo reports it as unconfirmed, and that it sends nothing if its first read panics.
-- That the read before an undo is given time to answer, and that an undo which fails in an ordinary way isn't mistaken for a changed control.
-- That undos, and setting back an unconfirmed change, still reach their devices after a cancel or a deadline, and that devices that hang leave time for the others, in salvos of up to 80 takes. That a hung undo does so in a salvo that's fired inside `as_cleanup` too.
-- That `tasks.uncanceled` allows a rollback longer, that a read which hangs after a cancel or a deadline leaves time to send the old state, and that the reason for a failed undo gives the state that was found.
-- That the air matches the reports when an operator or a second schedule changes a salvo's controls between its takes and its undos, and when several schedules run at once on separate controls while calls are lost or delayed.
-- Showing timecodes and endings as text, which error a bad timecode or a refused call gets, and what the log's lines say. That a salvo that's fired by hand is still logged if a panic beside it stops it.
-- That 50,000 held salvos don't slow the firing of others, by the clock or by hand, whether they're in one block or each in its own.
-- That a new project which makes every call can be released with nothing cached (test/release.sh), as can one with this page's first example and its overrun (slow/release.sh). Each release proves some of the package's claims again, which takes about half a minute.
-- The fakes, and a whole day at 29.97 drop-frame with a salvo on every second, which takes under a second and about 55 MB.
+- Starting a take or an undo calls the right handler, and passes back its result, fault or panic. One that's cut short counts as failed.
+- A change is sent whenever its control can be read, is set back if its provider panics or is cut short as it sends, and tells the rollback which control it sets.
+- After a cancel or a deadline, undos still reach their devices, and those that hang leave time for the others, in salvos of up to 80 takes.
+- The air matches the reports when an operator changes a control between a take and its undo, and when calls are lost or delayed. Generated schedules agree with a plain model.
+- One schedule's ids never reach another's salvos. The fakes, the choice of error, and the wording of errors, endings and log lines are only tested too.
+- A whole day with a salvo on every second fires on time, and 50,000 held salvos don't slow the others.
+- This page's examples work as shown, and a new project that makes every call can be released. Each release proves some of the package's claims again, which takes under a minute.
+
+To check all of this, run `stet prove --thorough`, `stet test --thorough --scripts` and `slow/release.sh`. NOTES.md has the finer rules.

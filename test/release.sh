@@ -6,20 +6,8 @@
 
 set -euo pipefail
 
-package=$PWD
-projects=$(mktemp -d)
-trap 'rm -rf "$projects"' EXIT
+source test/user_project.sh
 failures=0
-
-# Prints README.md's example that defines this function.
-example() {
-  awk -v wanted="fn $1(" '
-    /^```stet/ { code = ""; next }
-    /^```/ { if (index(code, wanted)) { printf "%s", code; found = 1 }; next }
-    { code = code $0 "\n" }
-    END { exit !found }
-  ' "$package/README.md"
-}
 
 providers() {
   cat <<'STET'
@@ -38,15 +26,10 @@ FixedDevices is devices.Devices {
 STET
 }
 
+# README.md's first program, with a main that calls its later examples too.
 readme_examples() {
-  example play_news
-  example play_after_match | sed 's/: Schedule/: salvo.Schedule/'
-  providers
+  readme_program | sed 's/^fn main()/fn first_program()/'
   cat <<'STET'
-port Match {
-  is_over() -> Bool
-}
-
 type FinishedMatch {}
 
 FinishedMatch is Match {
@@ -54,10 +37,14 @@ FinishedMatch is Match {
 }
 
 fn main() {
-  with salvo.HouseClock = FixedClock {}, devices.Devices = FixedDevices {}, Match = FinishedMatch {} {
-    play_news()
+  first_program()
+  clock = StoppedClock { time: at("18:00:00;00") }
+  with HouseClock = clock, Devices = PretendStudio {}, Match = FinishedMatch {} {
     salvo.with_schedule(:fps_29_97_drop, (edit schedule) => {
-      _ = schedule.add(Salvo { name: "break", at: at("17:45:00;02"), window: 5, takes: [], block: "post" })
+      item = Salvo { name: "break", at: at("17:45:00;02"), window: 5, takes: [], block: "post" }
+      id = schedule.add(item)
+      fire_for_operator(edit schedule, id)
+      _ = schedule.add(item)
       play_after_match(edit schedule, "post")
     })
   }
@@ -136,13 +123,10 @@ for name in $(sed -n 's/^pub fn \([A-Za-z]*\.\)\?\([a-z_]*\).*/\2/p' \
   fi
 done
 
-# Makes a project as README.md says, whose main file is what the named function prints.
+# Releases a new project, whose main file is what the named function prints.
 release() (
-  stet new "$projects/$1" tool empty
-  cd "$projects/$1"
-  sed -i '2,$d' package.stet  # The starter's limits allow nothing.
-  stet add "$package" studio/salvo
-  echo "  may use tasks, Log, Clock" >>package.stet
+  enter_new_project "$1"
+  sed -i '/^limits/,/^$/d' package.stet  # The starter's limits allow nothing.
   "$1" >src/main.stet
   stet fmt src/main.stet
   stet release --fresh
