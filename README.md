@@ -183,7 +183,7 @@ test "a locked logo takes the live report off air again" with salvo, devices {
 **Cancels, deadlines and panics**
 - Until a cancel or a deadline, the package limits no wait. Give your handlers and providers their own time limits, and don't have them wait inside `as_cleanup`.
 - After one, a salvo's undos share 5 seconds, and any that overruns its share is reported as failed. So a large salvo on healthy devices may be only partly undone. At 20 ms a call, 39 of 120 routes stayed on air. A stall of the process can also use up the 5 seconds.
-- To allow longer, write `tasks.uncanceled(30s, () => schedule.fire_next())`. That call carries on through an interruption, so have your loop test `tasks.is_canceled()`.
+- To allow longer, write `tasks.uncanceled(30s, () => schedule.fire_next())`. The salvo then has 30 seconds before those 5 begin, and carries on through an interruption, so have your loop test `tasks.is_canceled()`.
 - A canceled program can fire a close-down salvo with `as_cleanup(() => schedule.fire_now(id))`. **A take that hangs there uses all 5 seconds,** and leaves none for any undo.
 - A panic in a task beside the schedule stops a salvo midway, with no undos or report. So put `tasks.isolated` around `with_schedule`, and provide any `Log` outside that. It doesn't help with a panic in a shared provider's `edit self` method, which ends the process.
 
